@@ -1,0 +1,2 @@
+# crosstab
+Lays out the nested row and column headings of a cross-table.

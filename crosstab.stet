@@ -1,0 +1,3 @@
+// Lays out the nested row and column headings of a cross-table.
+
+pub module
