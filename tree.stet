@@ -1,0 +1,53 @@
+// The trees of measured headings that a caller passes in, and the paths that lead through them.
+
+// Lengths are whole numbers, in any unit, so that cells meet exactly. With 32 bits each, as many as
+// fit in memory can be added up in an Int.
+pub const max_length = 0xffff_ffff
+
+pub type Length = Int where 0 <= it <= max_length
+
+// The width of a column's body cells, or the height of a row's.
+pub type CellSize = Int where 1 <= it <= max_length
+
+// A heading's text, and the room that it takes when it's upright, including any padding.
+pub data Label { text: Text, width: Length, height: Length }
+
+// Whether a subtotal comes before or after the headings that it adds up.
+pub type Side = before | after
+
+pub data Subtotal {
+  label: Label,
+  side: Side = :after,
+  cell_size: CellSize? = none,  // Replaces the tree's cell_size for this slot.
+}
+
+// A heading that has children is a group. Any other ignores is_collapsed and subtotal.
+pub data Heading {
+  label: Label,
+  children: List<Heading> = [],
+  is_collapsed: Bool = false,
+  subtotal: Subtotal? = none,
+  cell_size: CellSize? = none,  // Replaces the tree's cell_size, if this is a leaf or is collapsed.
+}
+
+// All the headings of the rows, or all those of the columns.
+pub data Tree {
+  headings: List<Heading>,
+  cell_size: CellSize,  // The least that a body cell needs. A label can make it larger.
+  total: Subtotal? = none,
+}
+
+// An open group stands over other headings. Each other kind has a slot: a row or a column of cells.
+pub type Kind = open | leaf | collapsed | subtotal
+
+// Leads from the top of a tree to a heading. A subtotal has the positions and texts of its group,
+// so the tree's total has none.
+pub data HeadingPath {
+  positions: List<Size>,  // Indexes into `headings`, and then into each `children`.
+  texts: List<Text>,      // The labels of those headings.
+  kind: Kind,
+}
+
+pub fn Heading.kind(self) -> Kind {
+  if @children.is_empty() { :leaf } else if @is_collapsed { :collapsed } else { :open }
+}
