@@ -1,3 +1,113 @@
 // Lays out the nested row and column headings of a cross-table.
+//
+// Call `lay_out` when the headings change, and `Layout.view` whenever the window scrolls.
 
 pub module
+
+import ./axis { Axis, Frame }
+import ./geometry
+import ./outline { Outline }
+import ./placement { Placement }
+import ./tree
+
+pub type Length = tree.Length
+pub type CellSize = tree.CellSize
+pub type Label = tree.Label
+pub type Side = tree.Side
+pub type Subtotal = tree.Subtotal
+pub type Heading = tree.Heading
+pub type Tree = tree.Tree
+pub type Kind = tree.Kind
+pub type HeadingPath = tree.HeadingPath
+pub type Span = geometry.Span
+pub type Rect = geometry.Rect
+pub type HeadingCell = axis.HeadingCell
+pub type Slot = axis.Slot
+
+// A table whose headings have been placed. It keeps its own copy of what it needs from the trees.
+pub type Layout { rows: Axis, columns: Axis }
+
+pub fn lay_out(rows: Tree, columns: Tree) -> Layout {
+  (row_outline, column_outline) = (Outline(rows), Outline(columns))
+  row_placement = Placement(row_outline, :rows)
+  column_placement = Placement(column_outline, :columns)
+  Layout {
+    rows: Axis { direction: :rows, outline: row_outline, placement: row_placement },
+    columns: Axis { direction: :columns, outline: column_outline, placement: column_placement },
+  }
+}
+
+// The whole table's width, including the row header.
+pub fn Layout.width(self) -> Int { @header_width() + @columns.length() }
+
+// The whole table's height, including the column header.
+pub fn Layout.height(self) -> Int { @header_height() + @rows.length() }
+
+// The width of the row header, which is where the body starts.
+pub fn Layout.header_width(self) -> Int { @rows.thickness() }
+
+// The height of the column header, which is where the body starts.
+pub fn Layout.header_height(self) -> Int { @columns.thickness() }
+
+pub fn Layout.row_count(self) -> Size { @rows.slot_count() }
+
+pub fn Layout.column_count(self) -> Size { @columns.slot_count() }
+
+// The room for the table, including its headers, which stay at the top and the left as it scrolls.
+// Scrolling past either end just leaves part of the window blank.
+pub data Window { width: Size, height: Size, scroll_x: Int = 0, scroll_y: Int = 0 }
+
+// What a window shows. Every position is measured from the window's top left corner.
+pub data View {
+  corner: Rect,  // Where the two headers meet.
+  row_headings: List<HeadingCell>,
+  column_headings: List<HeadingCell>,
+  rows: List<Slot>,
+  columns: List<Slot>,
+}
+
+// Its time depends on how much the window shows, and hardly on the size of the table.
+pub fn Layout.view(self, window: Window) -> View {
+  left = min(@header_width(), window.width)
+  top = min(@header_height(), window.height)
+  row_frame = Frame {
+    along: Span { start: top, end: window.height },
+    across: Span { start: 0, end: left },
+    scroll: window.scroll_y,
+  }
+
+  column_frame = Frame {
+    along: Span { start: left, end: window.width },
+    across: Span { start: 0, end: top },
+    scroll: window.scroll_x,
+  }
+
+  View {
+    corner: Rect { x: 0, y: 0, width: left, height: top },
+    row_headings: @rows.heading_cells(row_frame),
+    column_headings: @columns.heading_cells(column_frame),
+    rows: @rows.slots(row_frame),
+    columns: @columns.slots(column_frame),
+  }
+}
+
+// It borrows its row and its column from the View.
+pub data BodyCell {
+  area: Rect,   // The part that's visible, which is never empty.
+  whole: Rect,  // The cell before it was clipped.
+  row: read Slot,
+  column: read Slot,
+}
+
+// Returns the visible body cells, row by row.
+pub fn View.body(self) -> List<BodyCell> {
+  var cells = List<BodyCell>()
+  for row in @rows {
+    for column in @columns {
+      area = Rect.of(column.span, row.span)
+      cells.push(BodyCell { area, whole: Rect.of(column.whole, row.whole), row, column })
+    }
+  }
+
+  cells
+}

@@ -4,3 +4,30 @@
 pub data Span { start: Int, end: Int }
 
 pub fn Span.size(self) -> Int { @end - @start }
+
+pub fn Span.has(self, position: Int) -> Bool { @start <= position < @end }
+
+pub fn Span.is_empty(self) -> Bool { @end <= @start }
+
+// The part that's also in `other`, which may be empty.
+pub fn Span.clip(self, other: Span) -> Span {
+  Span { start: max(@start, other.start), end: min(@end, other.end) }
+}
+
+pub data Rect { x: Int, y: Int, width: Int, height: Int }
+
+pub fn Rect.of(x: Span, y: Span) -> Rect {
+  Rect { x: x.start, y: y.start, width: x.size(), height: y.size() }
+}
+
+pub fn Rect.has(self, x: Int, y: Int) -> Bool { @x <= x < @x + @width and @y <= y < @y + @height }
+
+// Which of a table's two axes is meant. Columns follow each other along x, and rows along y.
+pub type Direction = rows | columns
+
+pub fn Direction.rect(self, along: Span, across: Span) -> Rect {
+  match self {
+    :rows => Rect.of(across, along)
+    :columns => Rect.of(along, across)
+  }
+}

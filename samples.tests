@@ -25,3 +25,9 @@ pub fn regions() -> Tree {
     total: subtotal("Total"),
   }
 }
+
+// Each quarter is 4 wide, so each year is 16.
+pub fn years() -> Tree {
+  quarters = ["Q1", "Q2", "Q3", "Q4"]
+  Tree { headings: [group("2025", quarters), group("2026", quarters)], cell_size: 4 }
+}

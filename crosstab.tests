@@ -1,0 +1,71 @@
+import ./samples { regions, years }
+
+fn describe(area: Rect) -> Text { "{area.x},{area.y} {area.width}x{area.height}" }
+
+fn areas(cells: [HeadingCell]) -> List<Text> {
+  cells.map(cell => "{cell.text} {describe(cell.area)}")
+}
+
+// The row header is 10 wide, and the column header is 2 high.
+fn sales() -> Layout { lay_out(regions(), years()) }
+
+test "a table is as large as its headers and its body" {
+  layout = sales()
+  expect (layout.header_width(), layout.header_height()) == (10, 2)
+  expect (layout.width(), layout.height()) == (42, 8)
+  expect (layout.column_count(), layout.row_count()) == (8, 6)
+}
+
+test "a window clips the headings, and the headers stay in place" {
+  view = sales().view(Window { width: 18, height: 5, scroll_x: 13, scroll_y: 1 })
+  expect describe(view.corner) == "0,0 10x2"
+  expect areas(view.column_headings)
+    == ["2025 10,0 3x1", "Q4 10,1 3x1", "2026 13,0 5x1", "Q1 13,1 4x1", "Q2 17,1 1x1"]
+  expect describe(view.column_headings[0].whole) == "-3,0 16x1"
+  expect areas(view.row_headings)
+    == ["North 0,2 5x2", "York 5,2 5x1", "Sum 5,3 5x1", "Online 0,4 10x1"]
+}
+
+test "each body cell has the paths of its row and its column" {
+  view = sales().view(Window { width: 14, height: 4, scroll_x: 13, scroll_y: 1 })
+  cells = view.body().map(cell => {
+    "{describe(cell.area)} {cell.row.path.texts.join("/")} {cell.column.path.texts.join("/")}"
+  })
+
+  expect cells == [
+    "10,2 3x1 North/York 2025/Q4",
+    "13,2 1x1 North/York 2026/Q1",
+    "10,3 3x1 North 2025/Q4",
+    "13,3 1x1 North 2026/Q1",
+  ]
+
+  expect describe(view.body()[0].whole) == "9,2 4x1"
+  expect view.rows.map(row => (row.index, row.path.kind)) == [(1, :leaf), (2, :subtotal)]
+}
+
+test "a window that's smaller than a header clips it too" {
+  view = sales().view(Window { width: 7, height: 3 })
+  expect describe(view.corner) == "0,0 7x2"
+  expect areas(view.row_headings) == ["North 0,2 5x1", "Leeds 5,2 2x1"]
+  expect view.column_headings.is_empty() and view.body().is_empty()
+}
+
+test "scrolling past an end leaves a blank" {
+  expect areas(sales().view(Window { width: 14, height: 2, scroll_x: -3 }).column_headings)
+    == ["2025 13,0 1x1", "Q1 13,1 1x1"]
+  expect areas(sales().view(Window { width: 14, height: 2, scroll_x: 31 }).column_headings)
+    == ["2026 10,0 1x1", "Q4 10,1 1x1"]
+}
+
+test "no scroll position is too far" {
+  scroll = each(Int.min_value(), -1000, 1000, Int.max_value())
+  view = sales().view(Window { width: 99, height: 99, scroll_x: scroll, scroll_y: scroll })
+  expect view.row_headings.is_empty() and view.column_headings.is_empty() and view.body().is_empty()
+}
+
+test "a table without columns has a row header and no body" {
+  view =
+    lay_out(regions(), Tree { headings: [], cell_size: 1 }).view(Window { width: 99, height: 1 })
+  expect areas(view.row_headings) == ["North 0,0 5x1", "Leeds 5,0 5x1"]
+  expect view.body().is_empty()
+}
