@@ -3,9 +3,22 @@
 import ./geometry { Direction, Rect, Span }
 import ./outline { Outline, root }
 import ./placement { Placement }
-import ./tree { HeadingPath }
+import ./sticky { place_label }
+import ./tree { Align, HeadingPath, Tree }
 
-pub data Axis { direction: Direction, outline: Outline, placement: Placement }
+pub type Axis {
+  direction: Direction,
+  outline: Outline,
+  placement: Placement,
+  align_x: Align,
+  align_y: Align,
+}
+
+pub fn Axis.new(tree: Tree, direction: Direction) -> Axis {
+  outline = Outline(tree)
+  placement = Placement(outline, direction)
+  Axis { direction, outline, placement, align_x: tree.align_x, align_y: tree.align_y }
+}
 
 pub fn Axis.length(self) -> Int { @placement.length() }
 
@@ -25,8 +38,9 @@ fn Frame.to_window(self, span: Span) -> Span {
 }
 
 pub data HeadingCell {
-  area: Rect,   // The part that's visible, which is never empty.
-  whole: Rect,  // The cell before it was clipped.
+  area: Rect,        // The part that's visible, which is never empty.
+  whole: Rect,       // The cell before it was clipped.
+  label_area: Rect,  // Inside `area` if it fits there. It's not clipped, so clip to `area` to draw.
   text: Text,
   path: HeadingPath,
 }
@@ -43,19 +57,27 @@ pub data Slot {
 pub fn Axis.heading_cells(self, frame: Frame) -> List<HeadingCell> {
   var cells = List<HeadingCell>()
   for index in @nodes_in(frame) {
-    node = @outline.nodes[index]
-    span = frame.to_window(@placement.spans[index])
-    band = @placement.levels.band(node)
-    if band.clip(frame.across).is_empty() { continue }
-    cells.push(HeadingCell {
-      area: @direction.rect(span.clip(frame.along), band.clip(frame.across)),
-      whole: @direction.rect(span, band),
-      text: node.label.text,
-      path: @outline.path(index),
-    })
+    if @heading_cell(index, frame) is some(cell) { cells.push(cell) }
   }
 
   cells
+}
+
+// Returns none if the frame shows nothing of the node's cell.
+fn Axis.heading_cell(self, index: Size, frame: Frame) -> HeadingCell? {
+  node = @outline.nodes[index]
+  span = frame.to_window(@placement.spans[index])
+  band = @placement.levels.band(node)
+  whole = @direction.rect(span, band)
+  area = @direction.rect(span.clip(frame.along), band.clip(frame.across))
+  if area.width <= 0 or area.height <= 0 { return none }
+
+  label_area = Rect.of(
+    place_label(node.label.width, @align_x, whole.x_span(), area.x_span()),
+    place_label(node.label.height, @align_y, whole.y_span(), area.y_span()),
+  )
+
+  HeadingCell { area, whole, label_area, text: node.label.text, path: @outline.path(index) }
 }
 
 // Returns the slots that the frame shows, in order.

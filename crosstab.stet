@@ -6,8 +6,6 @@ pub module
 
 import ./axis { Axis, Frame }
 import ./geometry
-import ./outline { Outline }
-import ./placement { Placement }
 import ./tree
 
 pub type Length = tree.Length
@@ -16,6 +14,7 @@ pub type Label = tree.Label
 pub type Side = tree.Side
 pub type Subtotal = tree.Subtotal
 pub type Heading = tree.Heading
+pub type Align = tree.Align
 pub type Tree = tree.Tree
 pub type Kind = tree.Kind
 pub type HeadingPath = tree.HeadingPath
@@ -28,13 +27,7 @@ pub type Slot = axis.Slot
 pub type Layout { rows: Axis, columns: Axis }
 
 pub fn lay_out(rows: Tree, columns: Tree) -> Layout {
-  (row_outline, column_outline) = (Outline(rows), Outline(columns))
-  row_placement = Placement(row_outline, :rows)
-  column_placement = Placement(column_outline, :columns)
-  Layout {
-    rows: Axis { direction: :rows, outline: row_outline, placement: row_placement },
-    columns: Axis { direction: :columns, outline: column_outline, placement: column_placement },
-  }
+  Layout { rows: Axis(rows, :rows), columns: Axis(columns, :columns) }
 }
 
 // The whole table's width, including the row header.

@@ -69,3 +69,18 @@ test "a table without columns has a row header and no body" {
   expect areas(view.row_headings) == ["North 0,0 5x1", "Leeds 5,0 5x1"]
   expect view.body().is_empty()
 }
+
+test "a partly scrolled heading keeps its label in sight for as long as it fits" {
+  layout = lay_out(regions(), Tree { ..years(), align_x: :center })
+  starts = [0, 5, 9, 12, 13].map(scroll_x => {
+    layout.view(Window { width: 30, height: 2, scroll_x }).column_headings[0].label_area.x
+  })
+
+  expect starts == [16, 11, 10, 10, 9]
+}
+
+test "a row heading's label follows its rows down" {
+  view = sales().view(Window { width: 30, height: 9, scroll_y: 2 })
+  expect describe(view.row_headings[0].whole) == "0,0 5x3"
+  expect describe(view.row_headings[0].label_area) == "0,2 5x1"
+}

@@ -20,6 +20,10 @@ pub fn Rect.of(x: Span, y: Span) -> Rect {
   Rect { x: x.start, y: y.start, width: x.size(), height: y.size() }
 }
 
+pub fn Rect.x_span(self) -> Span { Span { start: @x, end: @x + @width } }
+
+pub fn Rect.y_span(self) -> Span { Span { start: @y, end: @y + @height } }
+
 pub fn Rect.has(self, x: Int, y: Int) -> Bool { @x <= x < @x + @width and @y <= y < @y + @height }
 
 // Which of a table's two axes is meant. Columns follow each other along x, and rows along y.

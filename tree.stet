@@ -30,11 +30,16 @@ pub data Heading {
   cell_size: CellSize? = none,  // Replaces the tree's cell_size, if this is a leaf or is collapsed.
 }
 
+// Where a label sits in a cell that has room to spare.
+pub type Align = start | center | end
+
 // All the headings of the rows, or all those of the columns.
 pub data Tree {
   headings: List<Heading>,
   cell_size: CellSize,  // The least that a body cell needs. A label can make it larger.
   total: Subtotal? = none,
+  align_x: Align = :start,
+  align_y: Align = :start,
 }
 
 // An open group stands over other headings. Each other kind has a slot: a row or a column of cells.
