@@ -4,7 +4,8 @@ import ./geometry { Direction, Rect, Span }
 import ./outline { Outline, root }
 import ./placement { Placement }
 import ./sticky { place_label }
-import ./tree { Align, HeadingPath, Tree }
+import ./tree { Align, HeadingPath, Length, Tree }
+import ./turning { find_smaller, is_narrow }
 
 pub type Axis {
   direction: Direction,
@@ -12,17 +13,35 @@ pub type Axis {
   placement: Placement,
   align_x: Align,
   align_y: Align,
+  turn_up_to: Length,
 }
 
+// Lays out a tree with every heading upright.
 pub fn Axis.new(tree: Tree, direction: Direction) -> Axis {
   outline = Outline(tree)
-  placement = Placement(outline, direction)
-  Axis { direction, outline, placement, align_x: tree.align_x, align_y: tree.align_y }
+  placement = Placement(outline, direction, List.filled(outline.nodes.size, false))
+  Axis {
+    direction,
+    outline,
+    placement,
+    align_x: tree.align_x,
+    align_y: tree.align_y,
+    turn_up_to: tree.turn_up_to,
+  }
+}
+
+// Turns narrow headings sideways, if that shrinks the table that this axis makes with the other.
+pub fn Axis.turn_headings(edit self, other: Axis) {
+  is_candidate =
+    @outline.nodes.map(node => node.label.width <= @turn_up_to and is_narrow(node, @direction))
+  smaller =
+    find_smaller(@outline, @direction, is_candidate, @placement, other.placement) else return
+  @placement = smaller
 }
 
 pub fn Axis.length(self) -> Int { @placement.length() }
 
-pub fn Axis.thickness(self) -> Int { @placement.levels.thickness() }
+pub fn Axis.thickness(self) -> Int { @placement.thickness() }
 
 pub fn Axis.slot_count(self) -> Size { @outline.nodes[root].slot_count }
 
@@ -38,9 +57,10 @@ fn Frame.to_window(self, span: Span) -> Span {
 }
 
 pub data HeadingCell {
-  area: Rect,        // The part that's visible, which is never empty.
-  whole: Rect,       // The cell before it was clipped.
+  area: Rect,  // The part that's visible, which is never empty.
+  whole: Rect,  // The cell before it was clipped.
   label_area: Rect,  // Inside `area` if it fits there. It's not clipped, so clip to `area` to draw.
+  is_sideways: Bool,  // If so, label_area has the label's width as its height.
   text: Text,
   path: HeadingPath,
 }
@@ -72,12 +92,20 @@ fn Axis.heading_cell(self, index: Size, frame: Frame) -> HeadingCell? {
   area = @direction.rect(span.clip(frame.along), band.clip(frame.across))
   if area.width <= 0 or area.height <= 0 { return none }
 
+  is_sideways = @placement.is_sideways[index]
   label_area = Rect.of(
-    place_label(node.label.width, @align_x, whole.x_span(), area.x_span()),
-    place_label(node.label.height, @align_y, whole.y_span(), area.y_span()),
+    place_label(node.label.shown_width(is_sideways), @align_x, whole.x_span(), area.x_span()),
+    place_label(node.label.shown_height(is_sideways), @align_y, whole.y_span(), area.y_span()),
   )
 
-  HeadingCell { area, whole, label_area, text: node.label.text, path: @outline.path(index) }
+  HeadingCell {
+    area,
+    whole,
+    label_area,
+    is_sideways,
+    text: node.label.text,
+    path: @outline.path(index),
+  }
 }
 
 // Returns the slots that the frame shows, in order.

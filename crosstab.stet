@@ -27,7 +27,12 @@ pub type Slot = axis.Slot
 pub type Layout { rows: Axis, columns: Axis }
 
 pub fn lay_out(rows: Tree, columns: Tree) -> Layout {
-  Layout { rows: Axis(rows, :rows), columns: Axis(columns, :columns) }
+  var row_axis = Axis(rows, :rows), column_axis = Axis(columns, :columns)
+
+  // The rows go first, because what they gain doesn't depend on the columns.
+  row_axis.turn_headings(column_axis)
+  column_axis.turn_headings(row_axis)
+  Layout { rows: row_axis, columns: column_axis }
 }
 
 // The whole table's width, including the row header.

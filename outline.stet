@@ -16,9 +16,10 @@ pub data Node {
   first_child: Size = 0,
   children_end: Size = 0,
 
-  // The slots that it spans.
+  // The slots that it spans, and the sum of their cell sizes.
   first_slot: Size = 0,
   slot_count: Size = 0,
+  body_size: Int = 0,
 }
 
 // The nodes are in breadth-first order, so siblings are side by side, somewhere after their parent.
@@ -79,8 +80,14 @@ fn subtotal_node(subtotal: Subtotal, parent: Size, level: Size, usual_size: Cell
 
 fn number_slots(edit nodes: List<Node>) {
   for index in reverse 1..nodes.size {
-    if nodes[index].kind is not :open { nodes[index].slot_count = 1 }
-    nodes[nodes[index].parent].slot_count += nodes[index].slot_count
+    if nodes[index].kind is not :open {
+      nodes[index].slot_count = 1
+      nodes[index].body_size = nodes[index].cell_size
+    }
+
+    parent = nodes[index].parent
+    nodes[parent].slot_count += nodes[index].slot_count
+    nodes[parent].body_size += nodes[index].body_size
   }
 
   for index in 0..nodes.size {

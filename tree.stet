@@ -12,6 +12,14 @@ pub type CellSize = Int where 1 <= it <= max_length
 // A heading's text, and the room that it takes when it's upright, including any padding.
 pub data Label { text: Text, width: Length, height: Length }
 
+internal fn Label.shown_width(self, is_sideways: Bool) -> Int {
+  if is_sideways { @height } else { @width }
+}
+
+internal fn Label.shown_height(self, is_sideways: Bool) -> Int {
+  if is_sideways { @width } else { @height }
+}
+
 // Whether a subtotal comes before or after the headings that it adds up.
 pub type Side = before | after
 
@@ -40,6 +48,7 @@ pub data Tree {
   total: Subtotal? = none,
   align_x: Align = :start,
   align_y: Align = :start,
+  turn_up_to: Length = max_length,  // A wider label is never turned sideways, so 0 turns none.
 }
 
 // An open group stands over other headings. Each other kind has a slot: a row or a column of cells.
@@ -53,6 +62,6 @@ pub data HeadingPath {
   kind: Kind,
 }
 
-pub fn Heading.kind(self) -> Kind {
+internal fn Heading.kind(self) -> Kind {
   if @children.is_empty() { :leaf } else if @is_collapsed { :collapsed } else { :open }
 }

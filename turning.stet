@@ -1,0 +1,70 @@
+// Decides which headings to turn sideways.
+//
+// Turning is decided for a level at a time, since one turned label thickens the level for them all.
+import ./geometry { Direction }
+import ./outline { Node, Outline }
+import ./placement { Placement }
+
+// Whether a heading's body cells make it a candidate for turning.
+pub fn is_narrow(node: Node, direction: Direction) -> Bool {
+  node.label.width > node.label.height and match direction {
+    // Turning it makes the header taller and harder to read, which a slight gain isn't worth.
+    :columns => node.label.width > 2 * node.body_size
+    // Turning it mustn't make its rows taller.
+    :rows => node.label.width <= node.body_size
+  }
+}
+
+// The area of the table that has these two axes, headers included.
+pub fn table_area(axis: Placement, other: Placement) -> i128 {
+  i128(axis.length() + other.thickness()) * i128(axis.thickness() + other.length())
+}
+
+// Returns a placement that turns some of the candidates, if it finds one that makes the table
+// smaller than `upright` does.
+pub fn find_smaller(
+  outline: Outline,
+  direction: Direction,
+  is_candidate: [Bool],
+  upright: Placement,
+  other: Placement,
+) -> Placement? {
+  var levels = List<Size>()
+  for index, node in outline.nodes {
+    if is_candidate[index] and levels.last() != node.level { levels.push(node.level) }
+  }
+
+  if levels.is_empty() { return none }
+
+  // Turning a long child gains nothing unless its long parent turns too, so all are tried together.
+  upright_area = table_area(upright, other)
+  var turned = Set.of(levels)
+  var best = place_turning(outline, direction, is_candidate, turned)
+  if table_area(best, other) >= upright_area {
+    turned = Set()
+    best = copy upright
+  }
+
+  // Then each level is tried the other way. Upright wins a tie.
+  for level in reverse levels {
+    var changed = copy turned
+    was_turned = changed.swap_remove(level)
+    if not was_turned { changed.add(level) }
+    trial = place_turning(outline, direction, is_candidate, changed)
+    saving = table_area(best, other) - table_area(trial, other)
+    if saving > 0 or (saving == 0 and was_turned) { (best, turned) = (trial, changed) }
+  }
+
+  if table_area(best, other) < upright_area { best } else { none }
+}
+
+fn place_turning(
+  outline: Outline,
+  direction: Direction,
+  is_candidate: [Bool],
+  levels: Set<Size>,
+) -> Placement {
+  nodes = outline.nodes
+  may_turn = List.filled_by(nodes.size, i => is_candidate[i] and levels.has(nodes[i].level))
+  Placement(outline, direction, may_turn)
+}

@@ -1,0 +1,71 @@
+import ./crosstab { Heading, Layout, Tree, Window, lay_out }
+import ./samples { group, leaf }
+
+fn flat(texts: [Str], cell_size: Int) -> Tree {
+  Tree { headings: texts.map(text => leaf(text)), cell_size }
+}
+
+fn plain_rows(count: Size) -> Tree {
+  Tree { headings: List.filled(count, leaf("r")), cell_size: 1 }
+}
+
+fn sideways(layout: Layout) -> List<Text> {
+  view = layout.view(Window { width: layout.width(), height: layout.height() })
+  (view.row_headings + view.column_headings).filter(cell => cell.is_sideways).map(cell => cell.text)
+}
+
+fn size(layout: Layout) -> (Int, Int) { (layout.width(), layout.height()) }
+
+test "long labels over narrow columns are turned" {
+  layout = lay_out(plain_rows(20), flat(["Disagree", "Neutral", "Yes"], 2))
+  expect sideways(layout) == ["Disagree", "Neutral"]
+  expect size(layout) == (8, 28)
+  label_area = layout.view(Window { width: 8, height: 28 }).column_headings[1].label_area
+  expect (label_area.width, label_area.height) == (1, 7)
+}
+
+test "they stay upright if a taller header would cost more than it saves" {
+  layout = lay_out(plain_rows(1), flat(["Disagree", "Neutral", "Yes"], 2))
+  expect sideways(layout).is_empty()
+  expect size(layout) == (19, 2)
+}
+
+test "upright wins a tie" {
+  // Upright it's 4 by 2, and sideways 2 by 4.
+  expect sideways(lay_out(plain_rows(1), flat(["Yes"], 1))).is_empty()
+  expect sideways(lay_out(plain_rows(2), flat(["Yes"], 1))) == ["Yes"]
+}
+
+test "a label that's at most twice as wide as its column isn't narrow" {
+  expect sideways(lay_out(plain_rows(999), flat(["Amount", "Amounts"], 3))) == ["Amounts"]
+}
+
+test "turn_up_to keeps wider labels upright" {
+  columns = flat(["Disagree", "Neutral"], 2)
+  expect sideways(lay_out(plain_rows(99), Tree { ..columns, turn_up_to: 7 })) == ["Neutral"]
+  expect sideways(lay_out(plain_rows(99), Tree { ..columns, turn_up_to: 0 })).is_empty()
+}
+
+test "a long parent and its long children turn together, where neither would gain alone" {
+  columns = Tree { headings: [group("Likelihood", ["Never", "Often"])], cell_size: 1 }
+  expect sideways(lay_out(plain_rows(99), columns)) == ["Likelihood", "Never", "Often"]
+}
+
+test "labels stay upright where a long parent has made room for them" {
+  headings = [group("Likelihood", ["Never", "Often"]), group("Age", ["Young", "Older"])]
+  columns = Tree { headings, cell_size: 1, turn_up_to: 5 }
+  expect sideways(lay_out(plain_rows(99), columns)) == ["Young", "Older"]
+}
+
+test "a tall row group is turned, which narrows the header and leaves the rows as they were" {
+  rows = Tree { headings: [group("East", ["a", "b", "c", "d"]), group("W", ["e"])], cell_size: 1 }
+  layout = lay_out(rows, flat(["x"], 5))
+  expect sideways(layout) == ["East"]
+  expect (layout.header_width(), layout.height()) == (2, 6)
+}
+
+test "a tall row group stays upright if another heading needs the width anyway" {
+  other = each(group("West", ["e"]), Heading { ..group("Wales", ["e"]), is_collapsed: true })
+  rows = Tree { headings: [group("East", ["a", "b", "c", "d"]), other], cell_size: 1 }
+  expect sideways(lay_out(rows, flat(["x"], 5))).is_empty()
+}
