@@ -7,7 +7,8 @@ import ./placement { Placement }
 
 // Whether a heading's body cells make it a candidate for turning.
 pub fn is_narrow(node: Node, direction: Direction) -> Bool {
-  node.label.width > node.label.height and match direction {
+  // A label that has no height would have no width once turned, and its cell could vanish.
+  0 < node.label.height < node.label.width and match direction {
     // Turning it makes the header taller and harder to read, which a slight gain isn't worth.
     :columns => node.label.width > 2 * node.body_size
     // Turning it mustn't make its rows taller.

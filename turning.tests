@@ -69,3 +69,10 @@ test "a tall row group stays upright if another heading needs the width anyway" 
   rows = Tree { headings: [group("East", ["a", "b", "c", "d"]), other], cell_size: 1 }
   expect sideways(lay_out(rows, flat(["x"], 5))).is_empty()
 }
+
+test "a label without height isn't turned, which would make its cell vanish" {
+  var spacer = leaf("a")
+  spacer.label.height = 0
+  layout = lay_out(Tree { headings: [spacer], cell_size: 1 }, flat(["x"], 5))
+  expect layout.header_width() == 1
+}

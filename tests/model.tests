@@ -1,0 +1,162 @@
+// Checks whole tables against a plain walk over the trees that they were made from.
+import crosstab {
+  Heading, HeadingCell, HeadingPath, Kind, Label, Rect, Slot, Subtotal, Tree, lay_out,
+}
+import random
+import ./random_tables { random_tree, whole_window }
+
+// A heading or a subtotal that should be visible.
+type Shown { label: Label, path: HeadingPath, cell_size: Int, children: List<Shown> }
+
+fn shown_under(
+  tree: Tree,
+  parent: HeadingPath,
+  headings: [Heading],
+  subtotal: Subtotal?,
+) -> List<Shown> {
+  var shown = List<Shown>()
+  for position, heading in headings {
+    kind: Kind = if heading.children.size == 0 {
+      :leaf
+    } else if heading.is_collapsed {
+      :collapsed
+    } else {
+      :open
+    }
+
+    path = HeadingPath {
+      positions: parent.positions + [position],
+      texts: parent.texts + [heading.label.text],
+      kind,
+    }
+
+    children = if kind is :open {
+      shown_under(tree, path, heading.children, heading.subtotal)
+    } else {
+      []
+    }
+
+    cell_size = heading.cell_size else tree.cell_size
+    shown.push(Shown { label: heading.label, path, cell_size, children })
+  }
+
+  if subtotal is some(sum) {
+    path = HeadingPath { ..parent, kind: :subtotal }
+    cell_size = sum.cell_size else tree.cell_size
+    at = if sum.side is :before { 0 } else { shown.size }
+    shown.insert(at, Shown { label: sum.label, path, cell_size, children: [] })
+  }
+
+  shown
+}
+
+// One header of a whole table. Its rectangles are flipped if need be, to look like a column
+// header's.
+type Header {
+  cells: [HeadingCell],
+  slots: [Slot],
+  is_rows: Bool,
+  thickness: Int,
+  next_slot: Int = 0,
+  cell_count: Int = 0,
+}
+
+fn Header.flip(self, area: Rect) -> Rect {
+  if @is_rows {
+    Rect { x: area.y, y: area.x, width: area.height, height: area.width }
+  } else {
+    area
+  }
+}
+
+// Checks siblings whose slots start at `start`, and returns where they end and the room they need.
+fn Header.check(edit self, siblings: [Shown], start: Int, top: Int) -> (Int, Int) {
+  var at = start, need = 0
+  for shown in siblings {
+    // A cell is left out if its labels are so thin that it has no area.
+    cell = copy @cells.first_where(each => each.path == shown.path)
+    bottom = if cell is some(found) { top + @flip(found.area).height } else { top }
+    (end, beneath) = if shown.children.is_empty() {
+      slot = @slots[@next_slot]
+      expect (slot.index, slot.path, slot.span.start) == (@next_slot, shown.path, at)
+      expect slot.span.size() >= shown.cell_size and bottom == @thickness
+      @next_slot += 1
+      (slot.span.end, shown.cell_size)
+    } else {
+      @check(shown.children, at, bottom)
+    }
+
+    var label = Rect { x: 0, y: 0, width: shown.label.width, height: shown.label.height }
+    if cell is some(found) {
+      expect found.text == shown.label.text and found.whole == found.area
+      expect @flip(found.area) == Rect { x: at, y: top, width: end - at, height: bottom - top }
+      if found.is_sideways {
+        label = Rect { ..label, width: label.height, height: label.width }
+      }
+
+      expect (found.label_area.width, found.label_area.height) == (label.width, label.height)
+      @cell_count += 1
+    }
+
+    expect @flip(label).width <= end - at and @flip(label).height <= bottom - top
+    need += max(@flip(label).width, beneath)
+    at = end
+  }
+
+  (at, need)
+}
+
+fn check_header(tree: Tree, take header: Header, start: Int, end: Int) {
+  top = HeadingPath { positions: [], texts: [], kind: :open }
+  (reached, need) = header.check(shown_under(tree, top, tree.headings, tree.total), start, 0)
+  expect (header.next_slot, header.cell_count) == (header.slots.size, header.cells.size)
+
+  // The axis is no longer than its labels and its body cells need.
+  expect reached == end and need == end - start
+}
+
+test "each parent spans its children and subtotal, each label fits, and each slot has its path" (
+  seed: u32,
+) {
+  var rng = random.new(seed)
+  for _ in 0..10 {
+    (rows, columns) = (random_tree(edit rng), random_tree(edit rng))
+    layout = lay_out(rows, columns)
+    view = layout.view(whole_window(layout))
+    (left, top) = (layout.header_width(), layout.header_height())
+    expect (view.rows.size, view.columns.size) == (layout.row_count(), layout.column_count())
+    check_header(
+      rows,
+      Header { cells: view.row_headings, slots: view.rows, is_rows: true, thickness: left },
+      top,
+      layout.height(),
+    )
+    check_header(
+      columns,
+      Header { cells: view.column_headings, slots: view.columns, is_rows: false, thickness: top },
+      left,
+      layout.width(),
+    )
+  }
+}
+
+test "turning only ever shrinks a table, and spares each label that fits upright" (seed: u32) {
+  var rng = random.new(seed)
+  for _ in 0..10 {
+    (rows, columns) = (random_tree(edit rng), random_tree(edit rng))
+    layout = lay_out(rows, columns)
+    upright = lay_out(Tree { ..rows, turn_up_to: 0 }, Tree { ..columns, turn_up_to: 0 })
+    view = layout.view(whole_window(layout))
+    turned_rows = view.row_headings.filter(cell => cell.is_sideways)
+    turned_columns = view.column_headings.filter(cell => cell.is_sideways)
+    expect turned_rows.all(cell => cell.area.width < cell.label_area.height <= rows.turn_up_to)
+    expect turned_columns.all(
+      cell => cell.area.width < cell.label_area.height <= columns.turn_up_to
+    )
+    expect layout.height() - layout.header_height() == upright.height() - upright.header_height()
+
+    saving = upright.width() * upright.height() - layout.width() * layout.height()
+    expect saving >= 0
+    if turned_rows.size + turned_columns.size > 0 { expect saving > 0 }
+  }
+}
