@@ -65,3 +65,16 @@ pub data HeadingPath {
 internal fn Heading.kind(self) -> Kind {
   if @children.is_empty() { :leaf } else if @is_collapsed { :collapsed } else { :open }
 }
+
+// Collapses the group at these positions if it's open, and opens it if it's collapsed. Returns
+// false, and changes nothing, if there's no group there.
+pub fn Tree.toggle(edit self, positions: [Size]) -> Bool { toggle_among(edit @headings, positions) }
+
+fn toggle_among(edit headings: List<Heading>, positions: [Size]) -> Bool {
+  [position, ..] = positions else return false
+  edit heading = headings.get(position) else return false
+  if positions.size > 1 { return toggle_among(edit heading.children, positions[1..]) }
+  if heading.children.is_empty() { return false }
+  heading.is_collapsed = not heading.is_collapsed
+  true
+}
