@@ -65,6 +65,13 @@ pub data HeadingCell {
   path: HeadingPath,
 }
 
+// The label is wholly visible if there's room for that. Each dimension counts by itself.
+pub spec fn HeadingCell.keeps_label_in_sight(self) -> Bool {
+  (label, area) = (@label_area, @area)
+  (label.width > area.width or area.x <= label.x <= area.x + area.width - label.width)
+    and (label.height > area.height or area.y <= label.y <= area.y + area.height - label.height)
+}
+
 // A row or a column of body cells.
 pub data Slot {
   index: Size,  // Among all the table's rows or columns, from 0.
@@ -75,6 +82,8 @@ pub data Slot {
 
 // Returns the heading cells that the frame shows, each group before its children.
 pub fn Axis.heading_cells(self, frame: Frame) -> List<HeadingCell> {
+  claim every cell in result { cell.keeps_label_in_sight() }
+
   var cells = List<HeadingCell>()
   for index in @nodes_in(frame) {
     if @heading_cell(index, frame) is some(cell) { cells.push(cell) }
@@ -85,6 +94,8 @@ pub fn Axis.heading_cells(self, frame: Frame) -> List<HeadingCell> {
 
 // Returns none if the frame shows nothing of the node's cell.
 fn Axis.heading_cell(self, index: Size, frame: Frame) -> HeadingCell? {
+  claim if result is some(cell) { cell.keeps_label_in_sight() }
+
   node = @outline.nodes[index]
   span = frame.to_window(@placement.spans[index])
   band = @placement.levels.band(node)

@@ -9,6 +9,8 @@ pub fn Span.has(self, position: Int) -> Bool { @start <= position < @end }
 
 pub fn Span.is_empty(self) -> Bool { @end <= @start }
 
+pub spec fn Span.holds(self, inner: Span) -> Bool { @start <= inner.start and inner.end <= @end }
+
 // The part that's also in `other`, which may be empty.
 pub fn Span.clip(self, other: Span) -> Span {
   Span { start: max(@start, other.start), end: min(@end, other.end) }
