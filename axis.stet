@@ -32,8 +32,12 @@ pub fn Axis.new(tree: Tree, direction: Direction) -> Axis {
 
 // Turns narrow headings sideways, if that shrinks the table that this axis makes with the other.
 pub fn Axis.turn_headings(edit self, other: Axis) {
-  is_candidate =
-    @outline.nodes.map(node => node.label.width <= @turn_up_to and is_narrow(node, @direction))
+  is_candidate = List.filled_by(@outline.nodes.size, index => {
+    label = @outline.nodes[index].label
+    label.width <= @turn_up_to
+      and is_narrow(label, @outline.slots[index].total_cell_size, @direction)
+  })
+
   smaller =
     find_smaller(@outline, @direction, is_candidate, @placement, other.placement) else return
   @placement = smaller
@@ -43,7 +47,7 @@ pub fn Axis.length(self) -> Int { @placement.length() }
 
 pub fn Axis.thickness(self) -> Int { @placement.thickness() }
 
-pub fn Axis.slot_count(self) -> Size { @outline.nodes[root].slot_count }
+pub fn Axis.slot_count(self) -> Size { @outline.slots[root].count }
 
 // A window as one axis sees it.
 pub data Frame {
@@ -127,7 +131,7 @@ pub fn Axis.slots(self, frame: Frame) -> List<Slot> {
     if node.kind is :open { continue }
     whole = frame.to_window(@placement.spans[index])
     span = whole.clip(frame.along)
-    slots.push(Slot { index: node.first_slot, span, whole, path: @outline.path(index) })
+    slots.push(Slot { index: @outline.slots[index].first, span, whole, path: @outline.path(index) })
   }
 
   slots

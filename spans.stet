@@ -5,7 +5,7 @@ import ./outline { Outline, root }
 // Returns each node's span, given the room that its label takes along the axis.
 pub fn assign_spans(outline: Outline, label_sizes: [Int]) -> List<Span> {
   needs = find_needs(outline, label_sizes)
-  slot_counts = outline.nodes.map(node => Int(node.slot_count))
+  slot_counts = outline.slots.map(slots => slots.count)
 
   var spans: List<Span> = [Span { start: 0, end: needs[root] }]
   for index, node in outline.nodes {
@@ -35,7 +35,7 @@ fn find_needs(outline: Outline, label_sizes: [Int]) -> List<Int> {
 
 // Cuts a parent's span into one for each child. Each gets what it needs, and the spare room is
 // shared so that every slot grows by the same amount, give or take one unit.
-fn divide(whole: Span, needs: [Int], slot_counts: [Int]) -> List<Span> {
+fn divide(whole: Span, needs: [Int], slot_counts: [Size]) -> List<Span> {
   var spare = whole.size() - needs.sum(), slots_left = slot_counts.sum()
   var parts = List<Span>(), start = whole.start
   for index, need in needs {

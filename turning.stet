@@ -2,17 +2,18 @@
 //
 // Turning is decided for a level at a time, since one turned label thickens the level for them all.
 import ./geometry { Direction }
-import ./outline { Node, Outline }
+import ./outline { Outline }
 import ./placement { Placement }
+import ./tree { Label }
 
-// Whether a heading's body cells make it a candidate for turning.
-pub fn is_narrow(node: Node, direction: Direction) -> Bool {
+// Whether a heading is a candidate for turning, given what its body cells need along its axis.
+pub fn is_narrow(label: Label, body_size: Int, direction: Direction) -> Bool {
   // A label that has no height would have no width once turned, and its cell could vanish.
-  0 < node.label.height < node.label.width and match direction {
+  0 < label.height < label.width and match direction {
     // Turning it makes the header taller and harder to read, which a slight gain isn't worth.
-    :columns => node.label.width > 2 * node.body_size
+    :columns => label.width > 2 * body_size
     // Turning it mustn't make its rows taller.
-    :rows => node.label.width <= node.body_size
+    :rows => label.width <= body_size
   }
 }
 
