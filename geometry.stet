@@ -11,6 +11,15 @@ pub fn Span.is_empty(self) -> Bool { @end <= @start }
 
 pub spec fn Span.holds(self, inner: Span) -> Bool { @start <= inner.start and inner.end <= @end }
 
+// The parts follow each other from one end of the span to the other, with no gap and no overlap.
+pub spec fn Span.is_tiled_by(self, parts: [Span]) -> Bool {
+  if parts.size == 0 { return @start == @end }
+  parts[0].start == @start
+    and parts[parts.size - 1].end == @end
+    and (every i in 1..parts.size { parts[i].start == parts[i - 1].end })
+    and every part in parts { @start <= part.start <= part.end <= @end }
+}
+
 // The part that's also in `other`, which may be empty.
 pub fn Span.clip(self, other: Span) -> Span {
   Span { start: max(@start, other.start), end: min(@end, other.end) }

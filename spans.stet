@@ -1,26 +1,76 @@
 // Places headings along their axis: from left to right for columns, and downward for rows.
 import ./geometry { Span }
-import ./outline { Outline, root }
+import ./outline { Node, Outline, root }
+
+// The spans start at 0, and each open group spans exactly its children, among them its subtotal.
+pub spec fn are_nested(nodes: [Node], spans: [Span]) -> Bool {
+  spans.size == nodes.size > 0
+    and spans[root].start == 0
+    and spans[root].end >= 0
+    and every index in 0..nodes.size { spans_its_children(nodes, spans, index) }
+}
+
+pub spec fn spans_its_children(nodes: [Node], spans: [Span], index: Int) -> Bool {
+  if not (0 <= index < nodes.size == spans.size) { return false }
+  (first, end) = (nodes[index].first_child, nodes[index].children_end)
+  nodes[index].kind is not :open
+    or (first <= end <= spans.size and spans[index].is_tiled_by(spans[first..end]))
+}
 
 // Returns each node's span, given the room that its label takes along the axis.
 pub fn assign_spans(outline: Outline, label_sizes: [Int]) -> List<Span> {
+  proved require label_sizes.size == outline.nodes.size and label_sizes[root] == 0
+  claim are_nested(outline.nodes, result)
+  claim every index, span in result { span.end - span.start >= label_sizes[index] }
+  claim every index, node in outline.nodes {
+    node.kind is :open or result[index].end - result[index].start >= node.cell_size
+  }
+
+  nodes = outline.nodes
   needs = find_needs(outline, label_sizes)
   slot_counts = outline.slots.map(slots => slots.count)
 
-  var spans: List<Span> = [Span { start: 0, end: needs[root] }]
-  for index, node in outline.nodes {
+  var spans = List.filled(nodes.size, Span { start: 0, end: needs[root] })
+  for index, node in nodes {
+    invariant spans.size == nodes.size and spans[root].start == 0 and spans[root].end == needs[root]
+    invariant every i in 0..index { spans_its_children(nodes, spans, i) }
+    invariant every i in 1..nodes.size {
+      nodes[i].parent >= index or spans[i].end - spans[i].start >= needs[i]
+    }
+
     if node.kind is not :open { continue }
     (first, end) = (node.first_child, node.children_end)
-    spans.append(divide(spans[index], needs[first..end], slot_counts[first..end]))
+    parts = divide(spans[index], needs[first..end], slot_counts[first..end])
+    spans[first..end].copy_from(parts)
   }
 
   spans
 }
 
+spec fn need_beneath(node: Node, needs: [Int]) -> Int {
+  if node.kind is not :open { return node.cell_size }
+  if node.first_child <= node.children_end <= needs.size {
+    needs[node.first_child..node.children_end].sum()
+  } else {
+    0
+  }
+}
+
 // Returns the least room for each node that holds its label and whatever is beneath it.
 fn find_needs(outline: Outline, label_sizes: [Int]) -> List<Int> {
+  proved require label_sizes.size == outline.nodes.size
+  claim result.size == outline.nodes.size and every need in result { need >= 0 }
+  claim every i, node in outline.nodes {
+    result[i] == max(label_sizes[i], need_beneath(node, result))
+  }
+
   var needs = List.filled(outline.nodes.size, 0)
   for index, node in reverse outline.nodes {
+    invariant needs.size == outline.nodes.size and every need in needs { need >= 0 }
+    invariant every i in index..needs.size {
+      needs[i] == max(label_sizes[i], need_beneath(outline.nodes[i], needs))
+    }
+
     beneath = if node.kind is :open {
       needs[node.first_child..node.children_end].sum()
     } else {
@@ -36,9 +86,21 @@ fn find_needs(outline: Outline, label_sizes: [Int]) -> List<Int> {
 // Cuts a parent's span into one for each child. Each gets what it needs, and the spare room is
 // shared so that every slot grows by the same amount, give or take one unit.
 fn divide(whole: Span, needs: [Int], slot_counts: [Size]) -> List<Span> {
+  proved require needs.size == slot_counts.size and every need in needs { need >= 0 }
+  proved require needs.sum() <= whole.end - whole.start
+    and (needs.size > 0 or whole.start == whole.end)
+  claim result.size == needs.size and whole.is_tiled_by(result)
+  claim every i, part in result { part.end - part.start >= needs[i] }
+
   var spare = whole.size() - needs.sum(), slots_left = slot_counts.sum()
   var parts = List<Span>(), start = whole.start
   for index, need in needs {
+    invariant parts.size == index and slots_left == slot_counts[index..].sum()
+    invariant spare >= 0 and (index < needs.size or spare == 0)
+    invariant start + needs[index..].sum() + spare == whole.end
+    invariant Span { start: whole.start, end: start }.is_tiled_by(parts)
+    invariant every i, part in parts { part.end - part.start >= needs[i] }
+
     share = if index == needs.size - 1 { spare } else { spare * slot_counts[index] / slots_left }
     parts.push(Span { start, end: start + need + share })
     start += need + share
