@@ -5,7 +5,7 @@ import ./outline { Outline, root }
 import ./placement { Placement }
 import ./sticky { place_label }
 import ./tree { Align, HeadingPath, Length, Tree }
-import ./turning { find_smaller, is_narrow }
+import ./turning { find_smaller, is_narrow, table_area }
 
 pub type Axis {
   direction: Direction,
@@ -15,9 +15,12 @@ pub type Axis {
   align_y: Align,
   turn_up_to: Length,
 }
+  claim @placement.suits(@outline, @direction)
 
 // Lays out a tree with every heading upright.
 pub fn Axis.new(tree: Tree, direction: Direction) -> Axis {
+  claim result.direction == direction and not result.placement.is_sideways.has(true)
+
   outline = Outline(tree)
   placement = Placement(outline, direction, List.filled(outline.nodes.size, false))
   Axis {
@@ -32,6 +35,9 @@ pub fn Axis.new(tree: Tree, direction: Direction) -> Axis {
 
 // Turns narrow headings sideways, if that shrinks the table that this axis makes with the other.
 pub fn Axis.turn_headings(edit self, other: Axis) {
+  claim identical(self, old self)
+    or table_area(@placement, other.placement) < table_area(old @placement, other.placement)
+
   is_candidate = List.filled_by(@outline.nodes.size, index => {
     label = @outline.nodes[index].label
     label.width <= @turn_up_to
@@ -76,6 +82,14 @@ pub spec fn HeadingCell.keeps_label_in_sight(self) -> Bool {
     and (label.height > area.height or area.y <= label.y <= area.y + area.height - label.height)
 }
 
+// The label is inside the unclipped cell, and is only turned if the cell is too narrow for it.
+pub spec fn HeadingCell.holds_label(self) -> Bool {
+  (label, whole) = (@label_area, @whole)
+  whole.x <= label.x <= whole.x + whole.width - label.width
+    and whole.y <= label.y <= whole.y + whole.height - label.height
+    and (not @is_sideways or label.height > whole.width)
+}
+
 // A row or a column of body cells.
 pub data Slot {
   index: Size,  // Among all the table's rows or columns, from 0.
@@ -86,7 +100,7 @@ pub data Slot {
 
 // Returns the heading cells that the frame shows, each group before its children.
 pub fn Axis.heading_cells(self, frame: Frame) -> List<HeadingCell> {
-  claim every cell in result { cell.keeps_label_in_sight() }
+  claim every cell in result { cell.holds_label() and cell.keeps_label_in_sight() }
 
   var cells = List<HeadingCell>()
   for index in @nodes_in(frame) {
@@ -98,7 +112,7 @@ pub fn Axis.heading_cells(self, frame: Frame) -> List<HeadingCell> {
 
 // Returns none if the frame shows nothing of the node's cell.
 fn Axis.heading_cell(self, index: Size, frame: Frame) -> HeadingCell? {
-  claim if result is some(cell) { cell.keeps_label_in_sight() }
+  claim if result is some(cell) { cell.holds_label() and cell.keeps_label_in_sight() }
 
   node = @outline.nodes[index]
   span = frame.to_window(@placement.spans[index])

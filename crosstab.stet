@@ -66,8 +66,8 @@ pub data View {
 
 // Its time depends on how much the window shows, and hardly on the size of the table.
 pub fn Layout.view(self, window: Window) -> View {
-  claim every cell in result.row_headings { cell.keeps_label_in_sight() }
-  claim every cell in result.column_headings { cell.keeps_label_in_sight() }
+  claim every cell in result.row_headings { cell.holds_label() and cell.keeps_label_in_sight() }
+  claim every cell in result.column_headings { cell.holds_label() and cell.keeps_label_in_sight() }
 
   left = min(@header_width(), window.width)
   top = min(@header_height(), window.height)

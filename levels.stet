@@ -4,20 +4,58 @@ import ./outline { Node, Outline }
 
 // Level n runs from edges[n] to edges[n + 1].
 pub type Levels { edges: List<Int> }
+  claim @edges.size > 0 and @edges[0] == 0 and @edges.is_sorted()
 
 // Makes the header as thin as it can be, given the room that each node's label takes across it.
 pub fn Levels.new(outline: Outline, label_sizes: [Int]) -> Levels {
-  // The deepest node comes last.
-  var edges = List.filled(outline.nodes[outline.nodes.size - 1].level + 2, 0)
-  last = edges.size - 1
+  proved require label_sizes.size == outline.nodes.size
+  claim every i, node in outline.nodes { result.has_room(node, label_sizes[i]) }
 
-  // The nodes are in order of level, so a level's start is settled before its nodes are reached.
-  for index, node in outline.nodes {
-    far_edge = if node.kind is :open { node.level + 1 } else { last }
-    edges[far_edge] = max(edges[far_edge], edges[node.level] + label_sizes[index])
+  nodes = outline.nodes
+  var deepest = 0
+  for node in nodes { deepest = max(deepest, node.level) }
+  prove every node in nodes { node.level <= deepest }
+
+  var thickest = List.filled(deepest + 1, 0)
+  for index, node in nodes {
+    invariant every size in thickest { size >= 0 }
+    invariant every i in 0..index {
+      nodes[i].kind is not :open
+        or (nodes[i].level < thickest.size and thickest[nodes[i].level] >= label_sizes[i])
+    }
+
+    if node.kind is :open {
+      thickest[node.level] = max(thickest[node.level], label_sizes[index])
+    }
   }
 
+  var edges: List<Int> = [0]
+  for level, size in thickest {
+    invariant edges.size == level + 1 and edges[0] == 0 and edges.is_sorted()
+    invariant every i in 0..level { edges[i + 1] == edges[i] + thickest[i] }
+
+    edges.push(edges[level] + size)
+  }
+
+  // The other headings all reach the last level, so that one makes whatever room they still need.
+  var end = edges[thickest.size]
+  for index, node in nodes {
+    invariant end >= edges[thickest.size]
+    invariant every i in 0..index {
+      nodes[i].level < thickest.size and end >= edges[nodes[i].level] + label_sizes[i]
+    }
+
+    end = max(end, edges[node.level] + label_sizes[index])
+  }
+
+  edges[thickest.size] = end
   Levels { edges }
+}
+
+pub spec fn Levels.has_room(self, node: Node, size: Int) -> Bool {
+  node.level < @edges.size
+    and (node.kind is not :open or node.level + 1 < @edges.size)
+    and @band(node).end - @band(node).start >= size
 }
 
 pub fn Levels.thickness(self) -> Int { @edges[@edges.size - 1] }

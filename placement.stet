@@ -1,8 +1,8 @@
 // Gives each heading of one axis a cell that holds its label.
 import ./geometry { Direction, Span }
 import ./levels { Levels }
-import ./outline { Outline, root }
-import ./spans { assign_spans }
+import ./outline { Node, Outline, root }
+import ./spans { are_nested, assign_spans }
 
 pub type Placement {
   pub readonly spans: List<Span>,
@@ -10,9 +10,34 @@ pub type Placement {
   pub readonly is_sideways: List<Bool>,
 }
 
+// Parents span their children, and each cell holds its label, which is turned only if it has to be.
+pub spec fn Placement.suits(self, outline: Outline, direction: Direction) -> Bool {
+  are_nested(outline.nodes, @spans)
+    and @is_sideways.size == outline.nodes.size
+    and every index, node in outline.nodes { @holds_label(index, node, direction) }
+}
+
+pub spec fn Placement.holds_label(self, index: Int, node: Node, direction: Direction) -> Bool {
+  if not (0 <= index < @spans.size == @is_sideways.size) { return false }
+  length = @spans[index].end - @spans[index].start
+  width = node.label.shown_width(@is_sideways[index])
+  height = node.label.shown_height(@is_sideways[index])
+  match direction {
+    :rows => @levels.has_room(node, width)
+      and length >= height
+      and @is_sideways[index] != @levels.has_room(node, node.label.width)
+    :columns => @levels.has_room(node, height)
+      and length >= width
+      and @is_sideways[index] != (length >= node.label.width)
+  }
+}
+
 // A node that may turn asks only for the width that its label takes sideways. Widths are settled
 // first, so that a label can stay upright if its cell comes out wide enough anyway.
 pub fn Placement.new(outline: Outline, direction: Direction, may_turn: [Bool]) -> Placement {
+  claim result.suits(outline, direction)
+  claim every i, is_turned in result.is_sideways { may_turn[i] or not is_turned }
+
   nodes = outline.nodes
   widths = List.filled_by(nodes.size, i => nodes[i].label.shown_width(may_turn[i]))
   match direction {

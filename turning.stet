@@ -31,6 +31,10 @@ pub fn find_smaller(
   upright: Placement,
   other: Placement,
 ) -> Placement? {
+  proved require upright.suits(outline, direction)
+  claim if result is some(found) { found.suits(outline, direction) }
+  claim if result is some(found) { table_area(found, other) < table_area(upright, other) }
+
   var levels = List<Size>()
   for index, node in outline.nodes {
     if is_candidate[index] and levels.last() != node.level { levels.push(node.level) }
@@ -49,6 +53,8 @@ pub fn find_smaller(
 
   // Then each level is tried the other way. Upright wins a tie.
   for level in reverse levels {
+    invariant best.suits(outline, direction)
+
     var changed = copy turned
     was_turned = changed.swap_remove(level)
     if not was_turned { changed.add(level) }
