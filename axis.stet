@@ -8,7 +8,7 @@ import ./tree { Align, HeadingPath, Length, Tree }
 import ./turning { find_smaller, is_narrow, table_area }
 
 pub type Axis {
-  direction: Direction,
+  pub readonly direction: Direction,
   outline: Outline,
   placement: Placement,
   align_x: Align,
@@ -66,6 +66,13 @@ fn Frame.to_window(self, span: Span) -> Span {
   Span { start: span.start - @scroll + @along.start, end: span.end - @scroll + @along.start }
 }
 
+// Whether the frame shows some of an axis of this length at a position in the window.
+pub spec fn Frame.shows(self, along: Int, length: Int) -> Bool {
+  @along.start <= along < @along.end and 0 <= @to_axis(along) < length
+}
+
+spec fn Frame.to_axis(self, along: Int) -> Int { along - @along.start + @scroll }
+
 pub data HeadingCell {
   area: Rect,  // The part that's visible, which is never empty.
   whole: Rect,  // The cell before it was clipped.
@@ -101,18 +108,50 @@ pub data Slot {
 // Returns the heading cells that the frame shows, each group before its children.
 pub fn Axis.heading_cells(self, frame: Frame) -> List<HeadingCell> {
   claim every cell in result { cell.holds_label() and cell.keeps_label_in_sight() }
+  claim every along: Int, across: Int {
+    result.count(cell => @direction.is_in(cell.area, along, across)) == Int(
+      frame.shows(along, @length()) and frame.across.has(across) and 0 <= across < @thickness()
+    )
+  }
 
   var cells = List<HeadingCell>()
-  for index in @nodes_in(frame) {
+  indexes = @nodes_in(frame)
+  for at, index in indexes {
+    invariant every cell in cells { cell.holds_label() and cell.keeps_label_in_sight() }
+    invariant every along: Int, across: Int {
+      cells.count(cell => @direction.is_in(cell.area, along, across))
+        == if @is_in_header(frame, along, across) {
+          @count_covering(indexes[..at], frame.to_axis(along), across)
+        } else {
+          0
+        }
+    }
+
     if @heading_cell(index, frame) is some(cell) { cells.push(cell) }
   }
 
+  prove indexes[..indexes.size] == indexes
   cells
+}
+
+spec fn Axis.is_in_header(self, frame: Frame, along: Int, across: Int) -> Bool {
+  frame.along.start <= along < frame.along.end
+    and frame.across.start <= across < frame.across.end
+    and 0 <= across < @thickness()
 }
 
 // Returns none if the frame shows nothing of the node's cell.
 fn Axis.heading_cell(self, index: Size, frame: Frame) -> HeadingCell? {
+  claim if result is some(cell) {
+    cell.label_area.width == @outline.nodes[index].label.shown_width(cell.is_sideways)
+      and cell.label_area.height == @outline.nodes[index].label.shown_height(cell.is_sideways)
+  }
+
   claim if result is some(cell) { cell.holds_label() and cell.keeps_label_in_sight() }
+  claim every along: Int, across: Int {
+    (result is some(cell) and @direction.is_in(cell.area, along, across))
+      == (@is_in_header(frame, along, across) and @covers(index, frame.to_axis(along), across))
+  }
 
   node = @outline.nodes[index]
   span = frame.to_window(@placement.spans[index])
@@ -139,8 +178,22 @@ fn Axis.heading_cell(self, index: Size, frame: Frame) -> HeadingCell? {
 
 // Returns the slots that the frame shows, in order.
 pub fn Axis.slots(self, frame: Frame) -> List<Slot> {
+  claim every along: Int {
+    result.count(slot => slot.span.has(along)) == Int(frame.shows(along, @length()))
+  }
+
   var slots = List<Slot>()
-  for index in @nodes_in(frame) {
+  indexes = @nodes_in(frame)
+  for at, index in indexes {
+    invariant every along: Int {
+      slots.count(slot => slot.span.has(along))
+        == if frame.along.has(along) {
+          @count_covering(indexes[..at], frame.to_axis(along), @thickness())
+        } else {
+          0
+        }
+    }
+
     node = @outline.nodes[index]
     if node.kind is :open { continue }
     whole = frame.to_window(@placement.spans[index])
@@ -148,11 +201,35 @@ pub fn Axis.slots(self, frame: Frame) -> List<Slot> {
     slots.push(Slot { index: @outline.slots[index].first, span, whole, path: @outline.path(index) })
   }
 
+  prove indexes[..indexes.size] == indexes
   slots
 }
 
+// Whether a node's cell covers a point of the axis. Here a slot's cell runs on through the body.
+spec fn Axis.covers(self, index: Int, along: Int, across: Int) -> Bool {
+  if not (0 <= index < @outline.nodes.size == @placement.spans.size) { return false }
+  node = @outline.nodes[index]
+  span = @placement.spans[index]
+  span.start <= along < span.end
+    and @edge(node.level) <= across
+    and (node.kind is not :open or across < @edge(node.level + 1))
+}
+
+spec fn Axis.count_covering(self, indexes: [Size], along: Int, across: Int) -> Int {
+  indexes.count(index => @covers(index, along, across))
+}
+
+spec fn Axis.edge(self, level: Int) -> Int { @placement.levels.edges.get(level) else 0 }
+
 // Returns the nodes whose spans the frame shows some of, depth first.
 fn Axis.nodes_in(self, frame: Frame) -> List<Size> {
+  claim every along: Int, across: Int {
+    if frame.along.has(along) {
+      @count_covering(result, frame.to_axis(along), across)
+        == Int(frame.shows(along, @length()) and across >= 0)
+    }
+  }
+
   var found = List<Size>()
 
   // This comes first, since the scroll position may be too large to add to.
@@ -163,14 +240,41 @@ fn Axis.nodes_in(self, frame: Frame) -> List<Size> {
 }
 
 fn Axis.collect(self, index: Size, range: Span, edit found: List<Size>) {
+  proved require index < @outline.nodes.size
+  decreases @outline.nodes.size - index
+  claim terminates
+  claim every along in range.start..range.end {
+    every across: Int {
+      @count_covering(found, along, across)
+        == @count_covering(old found, along, across)
+          + Int(@placement.spans[index].has(along) and across >= @edge(@outline.nodes[index].level))
+    }
+  }
+
   if @placement.spans[index].clip(range).is_empty() { return }
   found.push(index)
 
   node = @outline.nodes[index]
+  if node.kind is not :open { return }
+  spec before = found
   children = @placement.spans[node.first_child..node.children_end]
+  prove @placement.spans[index].is_tiled_by(children)
   passed = children.partition_point(span => span.end <= range.start)
   for child in node.first_child + passed..node.children_end {
+    invariant every along in range.start..range.end {
+      every across: Int {
+        @count_covering(found, along, across)
+          == @count_covering(before, along, across) + Int(
+            child > node.first_child
+              and @placement.spans[index].start <= along < @placement.spans[child - 1].end
+              and across >= @edge(node.level + 1)
+          )
+      }
+    }
+
     if @placement.spans[child].start >= range.end { break }
+
+    // allow(deep-input): it goes only as deep as the caller's own tree.
     @collect(child, range, edit found)
   }
 }

@@ -25,6 +25,7 @@ pub type Slot = axis.Slot
 
 // A table whose headings have been placed. It keeps its own copy of what it needs from the trees.
 pub type Layout { rows: Axis, columns: Axis }
+  claim @rows.direction is :rows and @columns.direction is :columns
 
 pub fn lay_out(rows: Tree, columns: Tree) -> Layout {
   var row_axis = Axis(rows, :rows), column_axis = Axis(columns, :columns)
@@ -69,6 +70,25 @@ pub fn Layout.view(self, window: Window) -> View {
   claim every cell in result.row_headings { cell.holds_label() and cell.keeps_label_in_sight() }
   claim every cell in result.column_headings { cell.holds_label() and cell.keeps_label_in_sight() }
 
+  // Each header is tiled exactly, and each point of the body is in one row and one column.
+  claim every x: Int, y: Int {
+    result.row_headings.count(cell => cell.area.covers(x, y))
+      == Int(0 <= x < min(@header_width(), window.width) and @shows_rows_at(window, y))
+  }
+
+  claim every x: Int, y: Int {
+    result.column_headings.count(cell => cell.area.covers(x, y))
+      == Int(0 <= y < min(@header_height(), window.height) and @shows_columns_at(window, x))
+  }
+
+  claim every y: Int {
+    result.rows.count(row => row.span.has(y)) == Int(@shows_rows_at(window, y))
+  }
+
+  claim every x: Int {
+    result.columns.count(column => column.span.has(x)) == Int(@shows_columns_at(window, x))
+  }
+
   left = min(@header_width(), window.width)
   top = min(@header_height(), window.height)
   row_frame = Frame {
@@ -92,6 +112,18 @@ pub fn Layout.view(self, window: Window) -> View {
   }
 }
 
+// Whether y is in the window, below the column header, and not scrolled past either end of the
+// rows.
+pub spec fn Layout.shows_rows_at(self, window: Window, y: Int) -> Bool {
+  @header_height() <= y < window.height
+    and @header_height() <= y + window.scroll_y < @header_height() + @rows.length()
+}
+
+pub spec fn Layout.shows_columns_at(self, window: Window, x: Int) -> Bool {
+  @header_width() <= x < window.width
+    and @header_width() <= x + window.scroll_x < @header_width() + @columns.length()
+}
+
 // It borrows its row and its column from the View.
 pub data BodyCell {
   area: Rect,   // The part that's visible, which is never empty.
@@ -102,9 +134,28 @@ pub data BodyCell {
 
 // Returns the visible body cells, row by row.
 pub fn View.body(self) -> List<BodyCell> {
+  claim every x: Int, y: Int {
+    result.count(cell => cell.area.covers(x, y))
+      == @rows.count(row => row.span.has(y)) * @columns.count(column => column.span.has(x))
+  }
+
+  claim every cell in result { cell.area == Rect.of(cell.column.span, cell.row.span) }
+
   var cells = List<BodyCell>()
-  for row in @rows {
-    for column in @columns {
+  for i, row in @rows {
+    invariant every x: Int, y: Int {
+      cells.count(cell => cell.area.covers(x, y))
+        == @rows[..i].count(each => each.span.has(y)) * @columns.count(each => each.span.has(x))
+    }
+
+    spec earlier = cells
+    for j, column in @columns {
+      invariant every x: Int, y: Int {
+        cells.count(cell => cell.area.covers(x, y))
+          == earlier.count(cell => cell.area.covers(x, y))
+            + if row.span.has(y) { @columns[..j].count(each => each.span.has(x)) } else { 0 }
+      }
+
       area = Rect.of(column.span, row.span)
       cells.push(BodyCell { area, whole: Rect.of(column.whole, row.whole), row, column })
     }

@@ -35,10 +35,19 @@ pub fn Rect.x_span(self) -> Span { Span { start: @x, end: @x + @width } }
 
 pub fn Rect.y_span(self) -> Span { Span { start: @y, end: @y + @height } }
 
+pub spec fn Rect.covers(self, x: Int, y: Int) -> Bool {
+  @x <= x < @x + @width and @y <= y < @y + @height
+}
+
 pub fn Rect.has(self, x: Int, y: Int) -> Bool { @x <= x < @x + @width and @y <= y < @y + @height }
 
 // Which of a table's two axes is meant. Columns follow each other along x, and rows along y.
 pub type Direction = rows | columns
+
+pub spec fn Direction.is_in(self, area: Rect, along: Int, across: Int) -> Bool {
+  (x, y) = if self is :rows { (across, along) } else { (along, across) }
+  area.covers(x, y)
+}
 
 pub fn Direction.rect(self, along: Span, across: Span) -> Rect {
   match self {

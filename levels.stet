@@ -3,7 +3,7 @@ import ./geometry { Span }
 import ./outline { Node, Outline }
 
 // Level n runs from edges[n] to edges[n + 1].
-pub type Levels { edges: List<Int> }
+pub type Levels { pub readonly edges: List<Int> }
   claim @edges.size > 0 and @edges[0] == 0 and @edges.is_sorted()
 
 // Makes the header as thin as it can be, given the room that each node's label takes across it.

@@ -6,9 +6,10 @@ fn label(text: Str) -> Label { Label { text, width: 8 * text.size, height: 16 } 
 
 // Each group has `count` children and a subtotal.
 fn headings(count: Size, depth: Int) -> List<Heading> {
+  // allow(may-not-terminate): depth counts down to 1.
   List.filled_by(count, position => {
     name = label("Heading {position}")
-    if depth == 1 { return Heading { label: name } }
+    if depth <= 1 { return Heading { label: name } }
     Heading {
       label: name,
       children: headings(count, depth - 1),
