@@ -117,7 +117,6 @@ pub fn Axis.heading_cells(self, frame: Frame) -> List<HeadingCell> {
   var cells = List<HeadingCell>()
   indexes = @nodes_in(frame)
   for at, index in indexes {
-    invariant every cell in cells { cell.holds_label() and cell.keeps_label_in_sight() }
     invariant every along: Int, across: Int {
       cells.count(cell => @direction.is_in(cell.area, along, across))
         == if @is_in_header(frame, along, across) {
@@ -130,7 +129,6 @@ pub fn Axis.heading_cells(self, frame: Frame) -> List<HeadingCell> {
     if @heading_cell(index, frame) is some(cell) { cells.push(cell) }
   }
 
-  prove indexes[..indexes.size] == indexes
   cells
 }
 

@@ -143,6 +143,7 @@ pub fn View.body(self) -> List<BodyCell> {
 
   var cells = List<BodyCell>()
   for i, row in @rows {
+    // Each row so far has been crossed with every column.
     invariant every x: Int, y: Int {
       cells.count(cell => cell.area.covers(x, y))
         == @rows[..i].count(each => each.span.has(y)) * @columns.count(each => each.span.has(x))

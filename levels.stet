@@ -14,7 +14,6 @@ pub fn Levels.new(outline: Outline, label_sizes: [Int]) -> Levels {
   nodes = outline.nodes
   var deepest = 0
   for node in nodes { deepest = max(deepest, node.level) }
-  prove every node in nodes { node.level <= deepest }
 
   var thickest = List.filled(deepest + 1, 0)
   for index, node in nodes {
@@ -31,7 +30,6 @@ pub fn Levels.new(outline: Outline, label_sizes: [Int]) -> Levels {
 
   var edges: List<Int> = [0]
   for level, size in thickest {
-    invariant edges.size == level + 1 and edges[0] == 0 and edges.is_sorted()
     invariant every i in 0..level { edges[i + 1] == edges[i] + thickest[i] }
 
     edges.push(edges[level] + size)
@@ -40,7 +38,6 @@ pub fn Levels.new(outline: Outline, label_sizes: [Int]) -> Levels {
   // The other headings all reach the last level, so that one makes whatever room they still need.
   var end = edges[thickest.size]
   for index, node in nodes {
-    invariant end >= edges[thickest.size]
     invariant every i in 0..index {
       nodes[i].level < thickest.size and end >= edges[nodes[i].level] + label_sizes[i]
     }

@@ -77,6 +77,7 @@ fn list_visible(tree: Tree) -> List<Node> {
 
   var index = 1
   while index < nodes.size {
+    // The nodes before index have their children.
     invariant 1 <= index <= nodes.size and is_tree_up_to(nodes, index)
     invariant every group in waiting { group.children.size > 0 }
 

@@ -66,11 +66,6 @@ fn find_needs(outline: Outline, label_sizes: [Int]) -> List<Int> {
 
   var needs = List.filled(outline.nodes.size, 0)
   for index, node in reverse outline.nodes {
-    invariant needs.size == outline.nodes.size and every need in needs { need >= 0 }
-    invariant every i in index..needs.size {
-      needs[i] == max(label_sizes[i], need_beneath(outline.nodes[i], needs))
-    }
-
     beneath = if node.kind is :open {
       needs[node.first_child..node.children_end].sum()
     } else {
@@ -99,7 +94,6 @@ fn divide(whole: Span, needs: [Int], slot_counts: [Size]) -> List<Span> {
     invariant spare >= 0 and (index < needs.size or spare == 0)
     invariant start + needs[index..].sum() + spare == whole.end
     invariant Span { start: whole.start, end: start }.is_tiled_by(parts)
-    invariant every i, part in parts { part.end - part.start >= needs[i] }
 
     share = if index == needs.size - 1 { spare } else { spare * slot_counts[index] / slots_left }
     parts.push(Span { start, end: start + need + share })

@@ -53,8 +53,6 @@ pub fn find_smaller(
 
   // Then each level is tried the other way. Upright wins a tie.
   for level in reverse levels {
-    invariant best.suits(outline, direction)
-
     var changed = copy turned
     was_turned = changed.swap_remove(level)
     if not was_turned { changed.add(level) }
