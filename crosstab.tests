@@ -84,3 +84,14 @@ test "a row heading's label follows its rows down" {
   expect describe(view.row_headings[0].whole) == "0,0 5x3"
   expect describe(view.row_headings[0].label_area) == "0,2 5x1"
 }
+
+test "the largest labels, cells and windows don't overflow" {
+  most = 0xffff_ffff
+  huge = Heading { label: Label { text: "huge", width: most, height: most - 1 } }
+  parent = Heading { ..huge, children: List.filled(3, huge) }
+  headings = Tree { headings: [parent, parent], cell_size: each(1, most) }
+  layout = lay_out(headings, headings)
+  view = layout.view(Window { width: 1 << 56, height: 1 << 56, scroll_x: -(1 << 55), scroll_y: 1 })
+  expect (view.row_headings.size, view.column_headings.size, view.body().size) == (8, 8, 36)
+  expect view.columns[5].span.end == layout.width() + (1 << 55)
+}
