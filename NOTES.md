@@ -13,3 +13,16 @@ SPEC.md is a short brief, so these were decided without the owner.
 4. A partly scrolled heading keeps its label in the visible part whenever it fits there.
 5. No label is too big for its cell, and no body cell is smaller than I asked for.
 6. Headings are turned sideways only if that makes the table smaller, and never one that fits upright.
+
+## Other rules
+- A heading without children ignores `subtotal` and `is_collapsed`. An open group ignores its `cell_size`.
+- A tree without headings has no slots, apart from its total. For a table with one plain column, pass just a total.
+- A header has only the levels that are visible, so it gets thinner as groups collapse.
+- A stretched heading that needs more room than its levels have thickens the last level.
+- A long parent's spare room is shared equally among the slots beneath it. Later slots get the odd units.
+- A label that's too large for the visible part of its cell fills that part, and slides out with the cell.
+- Turning is chosen a level at a time, for the rows and then for the columns. It tries all levels together and then each one the other way, so it may miss a better mix. Upright wins a tie.
+- A label is turned only if it's wider than it's high, and has some height. Turning never changes a row's height.
+- A cell that has no area, as in a level whose labels all measure 0, is left out of a view.
+- A window may be scrolled past either end, which leaves that part blank. If it's smaller than a header, it clips the header and shows no body.
+- A label's width and height, and a cell size, are at most 2^32 - 1. A cell size is at least 1.
