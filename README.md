@@ -73,10 +73,10 @@ These hold for every pair of trees and every window, in each call that returns.
 - Each point of the body that the window shows is in exactly one row, one column and one body cell, and that cell is where its row and its column cross.
 - In the layout, a parent's children and subtotal follow each other from its start to its end, without a gap or an overlap, and no row or column is smaller than its cell size.
 - A label is inside its whole cell, and inside the visible part whenever it fits there.
-- A label is sideways only if its cell is too narrow for it upright, and an axis's headings are turned only if that makes the table's area smaller.
+- A label is sideways only if its cell is too narrow for it upright, and a table with any sideways label has a smaller area than it would with none.
 
 ## What's only tested
 - Reading the trees: which headings and subtotals are visible, and their order, labels, cell sizes, paths and indexes. Random tables are compared with a plain walk over their trees.
 - That a view's cells are those of the layout, shifted by the scroll position. Random windows are compared with the whole table, point by point.
 - That an axis is no longer than it needs to be, how spare room is shared, alignment, which headings are worth turning, and `toggle`.
-- That no call panics. Indexes and sums are checked as the code runs. The tests include the largest labels and windows, a million rows, and a tree 3,000 levels deep.
+- That every call ends, and that none panics. Indexes and sums are checked as the code runs. The tests include the largest labels and windows, a million rows, and a tree 3,000 levels deep.

@@ -5,7 +5,7 @@ import ./outline { Outline, root }
 import ./placement { Placement }
 import ./sticky { place_label }
 import ./tree { Align, HeadingPath, Length, Tree }
-import ./turning { find_smaller, is_narrow, table_area }
+import ./turning { find_smaller, is_narrow }
 
 pub type Axis {
   pub readonly direction: Direction,
@@ -35,8 +35,7 @@ pub fn Axis.new(tree: Tree, direction: Direction) -> Axis {
 
 // Turns narrow headings sideways, if that shrinks the table that this axis makes with the other.
 pub fn Axis.turn_headings(edit self, other: Axis) {
-  claim identical(self, old self)
-    or table_area(@placement, other.placement) < table_area(old @placement, other.placement)
+  claim identical(self, old self) or @area_with(other) < (old self).area_with(other)
 
   is_candidate = List.filled_by(@outline.nodes.size, index => {
     label = @outline.nodes[index].label
@@ -47,6 +46,10 @@ pub fn Axis.turn_headings(edit self, other: Axis) {
   smaller =
     find_smaller(@outline, @direction, is_candidate, @placement, other.placement) else return
   @placement = smaller
+}
+
+pub spec fn Axis.area_with(self, other: Axis) -> Int {
+  (@length() + other.thickness()) * (@thickness() + other.length())
 }
 
 pub fn Axis.length(self) -> Int { @placement.length() }

@@ -28,6 +28,12 @@ pub type Layout { rows: Axis, columns: Axis }
   claim @rows.direction is :rows and @columns.direction is :columns
 
 pub fn lay_out(rows: Tree, columns: Tree) -> Layout {
+  // The table is the one with every heading upright, or else it's smaller than that one.
+  spec upright_rows = Axis(rows, :rows)
+  spec upright_columns = Axis(columns, :columns)
+  claim (identical(result.rows, upright_rows) and identical(result.columns, upright_columns))
+    or result.width() * result.height() < upright_rows.area_with(upright_columns)
+
   var row_axis = Axis(rows, :rows), column_axis = Axis(columns, :columns)
 
   // The rows go first, because what they gain doesn't depend on the columns.

@@ -189,6 +189,8 @@ pub fn Outline.path(self, index: Size) -> HeadingPath {
   var path = HeadingPath { positions: [], texts: [], kind: @nodes[index].kind }
   var at = if path.kind is :subtotal { @nodes[index].parent } else { index }
   while at != root {
+    decreases at
+
     path.positions.push(@nodes[at].position)
     path.texts.push(@nodes[at].label.text)
     at = @nodes[at].parent

@@ -14,7 +14,10 @@ pub type Placement {
 pub spec fn Placement.suits(self, outline: Outline, direction: Direction) -> Bool {
   are_nested(outline.nodes, @spans)
     and @is_sideways.size == outline.nodes.size
-    and every index, node in outline.nodes { @holds_label(index, node, direction) }
+    and every index, node in outline.nodes {
+      @holds_label(index, node, direction)
+        and (node.kind is :open or @spans[index].end - @spans[index].start >= node.cell_size)
+    }
 }
 
 pub spec fn Placement.holds_label(self, index: Int, node: Node, direction: Direction) -> Bool {
