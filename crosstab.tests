@@ -43,6 +43,17 @@ test "each body cell has the paths of its row and its column" {
   expect view.rows.map(row => (row.index, row.path.kind)) == [(1, :leaf), (2, :subtotal)]
 }
 
+test "a partly scrolled body cell keeps its whole size, in both dimensions" {
+  layout = lay_out(Tree { ..regions(), cell_size: 3, turn_up_to: 0 }, years())
+  view = layout.view(Window { width: 14, height: 5, scroll_x: 1, scroll_y: 2 })
+  expect view.body().map(cell => "{describe(cell.area)} of {describe(cell.whole)}") == [
+    "10,2 3x1 of 9,0 4x3",
+    "13,2 1x1 of 13,0 4x3",
+    "10,3 3x2 of 9,3 4x3",
+    "13,3 1x2 of 13,3 4x3",
+  ]
+}
+
 test "a window that's smaller than a header clips it too" {
   view = sales().view(Window { width: 7, height: 3 })
   expect describe(view.corner) == "0,0 7x2"
@@ -83,6 +94,19 @@ test "a row heading's label follows its rows down" {
   view = sales().view(Window { width: 30, height: 9, scroll_y: 2 })
   expect describe(view.row_headings[0].whole) == "0,0 5x3"
   expect describe(view.row_headings[0].label_area) == "0,2 5x1"
+}
+
+test "align_x places a label from left to right and align_y downward, in either header" {
+  (align_x, x) = each((Align.start, 0), (Align.center, 3), (Align.end, 7))
+  (align_y, y) = each((Align.start, 0), (Align.center, 2), (Align.end, 4))
+
+  // The large label makes the small one's cell 9 by 9.
+  small = Heading { label: Label { text: "small", width: 2, height: 5 } }
+  large = Heading { label: Label { text: "large", width: 9, height: 9 } }
+  headings = Tree { headings: [small, large], cell_size: 9, align_x, align_y }
+  view = lay_out(headings, headings).view(Window { width: 99, height: 99 })
+  expect describe(view.row_headings[0].label_area) == "{x},{9 + y} 2x5"
+  expect describe(view.column_headings[0].label_area) == "{9 + x},{y} 2x5"
 }
 
 test "the largest labels, cells and windows don't overflow" {

@@ -76,3 +76,26 @@ test "a label without height isn't turned, which would make its cell vanish" {
   layout = lay_out(Tree { headings: [spacer], cell_size: 1 }, flat(["x"], 5))
   expect layout.header_width() == 1
 }
+
+test "one level turns alone, where turning them all would cost more than it saves" {
+  notes = Heading { ..leaf("Notes"), cell_size: 44 }
+  headings = [group("Likelihood of moving", ["a", "b"]), group("Age", ["Young", "Older"]), notes]
+  layout = lay_out(plain_rows(40), Tree { headings, cell_size: 1 })
+
+  // Upright it's 75 by 42, and with both levels turned 50 by 65.
+  expect sideways(layout) == ["Young", "Older"]
+  expect size(layout) == (68, 46)
+}
+
+test "a level is set upright again if another has already saved all that it would" {
+  north = Heading { ..leaf("North"), children: [group("York", ["a", "b", "c", "d", "e"])] }
+  layout = lay_out(Tree { headings: [north, leaf("Online")], cell_size: 1 }, flat(["x"], 5))
+  expect sideways(layout) == ["North"]
+  expect layout.header_width() == "Online".size
+}
+
+test "the rows turn first, which can make it worth turning the columns" {
+  rows = Tree { headings: [group("East", ["a", "b", "c", "d"])], cell_size: 1 }
+  expect sideways(lay_out(Tree { ..rows, turn_up_to: 0 }, flat(["Yes"], 1))).is_empty()
+  expect sideways(lay_out(rows, flat(["Yes"], 1))) == ["East", "Yes"]
+}
