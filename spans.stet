@@ -95,7 +95,12 @@ fn divide(whole: Span, needs: [Int], slot_counts: [Size]) -> List<Span> {
     invariant start + needs[index..].sum() + spare == whole.end
     invariant Span { start: whole.start, end: start }.is_tiled_by(parts)
 
-    share = if index == needs.size - 1 { spare } else { spare * slot_counts[index] / slots_left }
+    share = if index == needs.size - 1 {
+      spare
+    } else {
+      share_of(spare, slot_counts[index], slots_left)
+    }
+
     parts.push(Span { start, end: start + need + share })
     start += need + share
     spare -= share
@@ -103,4 +108,13 @@ fn divide(whole: Span, needs: [Int], slot_counts: [Size]) -> List<Span> {
   }
 
   parts
+}
+
+// What the first `count` of `slot_count` slots get of the spare room. The last get the odd units.
+fn share_of(spare: Int, count: Int, slot_count: Int) -> Int {
+  proved require spare >= 0 and 0 <= count <= slot_count
+  claim 0 <= result <= spare
+
+  later_count = slot_count - count
+  spare / slot_count * count + max(spare % slot_count - later_count, 0)
 }

@@ -35,3 +35,9 @@ test "spare room is shared by slot, and not by child" {
   expect spans(Tree { headings: [top], cell_size: 1 })
     == "Long grandpa 0..12, x 0..9, y 9..12, a 0..3, b 3..6, c 6..9"
 }
+
+test "the last slots get the odd units, however they're grouped" {
+  top = Heading { ..leaf("Parent"), children: [group("x", ["a", "b"]), group("y", ["c", "d"])] }
+  expect spans(Tree { headings: [top], cell_size: 1 })
+    == "Parent 0..6, x 0..2, y 2..6, a 0..1, b 1..2, c 2..4, d 4..6"
+}
