@@ -1,54 +1,8 @@
 // Checks whole tables against a plain walk over the trees that they were made from.
-import crosstab {
-  Heading, HeadingCell, HeadingPath, Kind, Label, Rect, Slot, Subtotal, Tree, lay_out,
-}
+import crosstab { HeadingCell, Rect, Slot, Tree, lay_out }
 import random
+import ./plain_walk { Shown, shown_in }
 import ./random_tables { random_tree, whole_window }
-
-// A heading or a subtotal that should be visible.
-type Shown { label: Label, path: HeadingPath, cell_size: Int, children: List<Shown> }
-
-fn shown_under(
-  tree: Tree,
-  parent: HeadingPath,
-  headings: [Heading],
-  subtotal: Subtotal?,
-) -> List<Shown> {
-  var shown = List<Shown>()
-  for position, heading in headings {
-    kind: Kind = if heading.children.size == 0 {
-      :leaf
-    } else if heading.is_collapsed {
-      :collapsed
-    } else {
-      :open
-    }
-
-    path = HeadingPath {
-      positions: parent.positions + [position],
-      texts: parent.texts + [heading.label.text],
-      kind,
-    }
-
-    children = if kind is :open {
-      shown_under(tree, path, heading.children, heading.subtotal)
-    } else {
-      []
-    }
-
-    cell_size = heading.cell_size else tree.cell_size
-    shown.push(Shown { label: heading.label, path, cell_size, children })
-  }
-
-  if subtotal is some(sum) {
-    path = HeadingPath { ..parent, kind: :subtotal }
-    cell_size = sum.cell_size else tree.cell_size
-    at = if sum.side is :before { 0 } else { shown.size }
-    shown.insert(at, Shown { label: sum.label, path, cell_size, children: [] })
-  }
-
-  shown
-}
 
 // One header of a whole table. Its rectangles are flipped if need be, to look like a column
 // header's.
@@ -107,8 +61,7 @@ fn Header.check(edit self, siblings: [Shown], start: Int, top: Int) -> (Int, Int
 }
 
 fn check_header(tree: Tree, take header: Header, start: Int, end: Int) {
-  top = HeadingPath { positions: [], texts: [], kind: :open }
-  (reached, need) = header.check(shown_under(tree, top, tree.headings, tree.total), start, 0)
+  (reached, need) = header.check(shown_in(tree), start, 0)
   expect (header.next_slot, header.cell_count) == (header.slots.size, header.cells.size)
 
   // The axis is no longer than its labels and its body cells need.

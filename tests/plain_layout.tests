@@ -1,0 +1,237 @@
+// A slow, plain version of the whole package, which follows NOTES.md and shares no code with it.
+// The other tests check that an answer is allowed, and this one that it's exactly the right one.
+import crosstab { Align, HeadingCell, Rect, Slot, Span, Tree, Window, lay_out }
+import random
+import ./plain_walk { Shown, shown_in }
+import ./random_tables { random_tree, random_window, whole_window }
+
+// These are keyed by a label's text, which is unique in a random tree.
+type Sizes = Map<Text, Int>
+type Spans = Map<Text, Span>
+
+fn depth_first(siblings: [Shown]) -> List<Shown> {
+  var all = List<Shown>()
+  for shown in siblings {
+    all.push(shown)
+    all.append(depth_first(shown.children))
+  }
+
+  all
+}
+
+fn slots_of(shown: Shown) -> List<Shown> {
+  depth_first([shown]).filter(each => each.children.is_empty())
+}
+
+fn level_of(shown: Shown) -> Int {
+  shown.path.positions.size + Int(shown.path.kind is :subtotal)
+}
+
+fn need_of(shown: Shown, sizes: Sizes) -> Int {
+  beneath = shown.children.sum(child => need_of(child, sizes))
+  max(sizes[shown.label.text], if shown.children.is_empty() { shown.cell_size } else { beneath })
+}
+
+// Deals out the spare room a unit at a time, from the last slot to the first and around again.
+fn place_siblings(siblings: [Shown], start: Int, end: Int, sizes: Sizes, edit spans: Spans) {
+  owners = siblings.flat_map(shown => slots_of(shown).map(_ => shown.label.text)).reversed()
+  var lengths = Map.of(siblings, shown => (shown.label.text, need_of(shown, sizes)))
+  for unit in 0..end - start - lengths.values().sum() { lengths[owners[unit % owners.size]] += 1 }
+
+  var at = start
+  for shown in siblings {
+    next = at + lengths[shown.label.text]
+    spans[shown.label.text] = Span { start: at, end: next }
+    if not shown.children.is_empty() { place_siblings(shown.children, at, next, sizes, edit spans) }
+    at = next
+  }
+}
+
+fn place_along(top: [Shown], sizes: Sizes) -> Spans {
+  var spans = Map<Text, Span>()
+  place_siblings(top, 0, top.sum(shown => need_of(shown, sizes)), sizes, edit spans)
+  spans
+}
+
+// Each level before this one is as thick as its thickest open group.
+fn level_start(all: [Shown], sizes: Sizes, level: Int) -> Int {
+  var thickest = List.filled(level, 0)
+  for shown in all {
+    if shown.path.kind is not :open or level_of(shown) >= level { continue }
+    thickest[level_of(shown)] = max(thickest[level_of(shown)], sizes[shown.label.text])
+  }
+
+  thickest.sum()
+}
+
+fn place_across(all: [Shown], sizes: Sizes) -> Spans {
+  deepest = all.map(shown => level_of(shown)).max() else 0
+  starts = List.filled_by(deepest + 1, level => level_start(all, sizes, level))
+  thickness = all.map(shown => starts[level_of(shown)] + sizes[shown.label.text]).max() else 0
+  Map.of(all, shown => {
+    end = if shown.path.kind is :open { starts[level_of(shown) + 1] } else { thickness }
+    (shown.label.text, Span { start: starts[level_of(shown)], end })
+  })
+}
+
+fn is_candidate(shown: Shown, tree: Tree, is_rows: Bool) -> Bool {
+  (width, height) = (shown.label.width, shown.label.height)
+  if height == 0 or width <= height or width > tree.turn_up_to { return false }
+  body = slots_of(shown).sum(slot => slot.cell_size)
+  if is_rows { body >= width } else { width > 2 * body }
+}
+
+type Header { is_rows: Bool, along: Spans, across: Spans, sideways: Set<Text> }
+
+fn Header.length(self) -> Int { @along.values().map(span => span.end).max() else 0 }
+
+fn Header.thickness(self) -> Int { @across.values().map(span => span.end).max() else 0 }
+
+fn Header.area_with(self, other: Header) -> Int {
+  (@length() + other.thickness()) * (@thickness() + other.length())
+}
+
+// Lays out a tree whose narrow headings may turn in these levels.
+fn Header.new(tree: Tree, is_rows: Bool, levels: [Int]) -> Header {
+  top = shown_in(tree)
+  all = depth_first(top)
+  widths: Sizes = Map.of(all, shown => {
+    may_turn = levels.has(level_of(shown)) and is_candidate(shown, tree, is_rows)
+    (shown.label.text, Int(if may_turn { shown.label.height } else { shown.label.width }))
+  })
+
+  xs = if is_rows { place_across(all, widths) } else { place_along(top, widths) }
+  var sideways = Set<Text>(), heights = Map<Text, Int>()
+  for shown in all {
+    label = shown.label
+    if label.width > xs[label.text].end - xs[label.text].start { sideways.add(label.text) }
+    heights[label.text] = if sideways.has(label.text) { label.width } else { label.height }
+  }
+
+  if is_rows {
+    Header { is_rows, along: place_along(top, heights), across: xs, sideways }
+  } else {
+    Header { is_rows, along: xs, across: place_across(all, heights), sideways }
+  }
+}
+
+// Tries all the levels together, and then each one the other way, starting beside the body.
+fn turn(tree: Tree, is_rows: Bool, other: Header) -> Header {
+  candidates = depth_first(shown_in(tree)).filter(shown => is_candidate(shown, tree, is_rows))
+  levels = Set.of(candidates.map(shown => level_of(shown))).keys().sorted()
+  var best = better(tree, is_rows, other, [], levels)
+  for level in reverse levels {
+    changed = if best.has(level) { best.filter(each => each != level) } else { best + [level] }
+    best = better(tree, is_rows, other, best, changed)
+  }
+
+  Header(tree, is_rows, better(tree, is_rows, other, [], best))
+}
+
+// Returns the levels that make the smaller table or, in a tie, the fewer.
+fn better(tree: Tree, is_rows: Bool, other: Header, a: [Int], b: [Int]) -> List<Int> {
+  cost_of_a = (Header(tree, is_rows, a).area_with(other), a.size)
+  cost_of_b = (Header(tree, is_rows, b).area_with(other), b.size)
+  if cost_of_a <= cost_of_b { copy a } else { copy b }
+}
+
+// Slides a label from its usual place, a unit at a time, while that shows more of it.
+fn slide(size: Int, align: Align, cell: Span, visible: Span) -> Span {
+  spare = cell.end - cell.start - size
+  var start = cell.start + match align {
+    :start => 0
+    :center => spare / 2
+    :end => spare
+  }
+
+  while start < visible.start and start + size < visible.end { start += 1 }
+  while start > visible.start and start + size > visible.end { start -= 1 }
+  Span { start, end: start + size }
+}
+
+fn rect(x: Span, y: Span) -> Rect {
+  Rect { x: x.start, y: y.start, width: x.end - x.start, height: y.end - y.start }
+}
+
+// What a window shows of a header whose body cells start at `body_start`.
+fn Header.view(
+  self,
+  tree: Tree,
+  body_start: Int,
+  window: Window,
+) -> (List<HeadingCell>, List<Slot>) {
+  (length, thickness, scroll) = if @is_rows {
+    (window.height, window.width, window.scroll_y)
+  } else {
+    (window.width, window.height, window.scroll_x)
+  }
+
+  var cells = List<HeadingCell>(), slots = List<Slot>()
+  for shown in depth_first(shown_in(tree)) {
+    (label, path, shift) = (shown.label, shown.path, body_start - scroll)
+    whole = Span { start: @along[label.text].start + shift, end: @along[label.text].end + shift }
+    span = Span { start: max(whole.start, body_start), end: min(whole.end, length) }
+    if path.kind is not :open { slots.push(Slot { index: slots.size, span, whole, path }) }
+
+    band = @across[label.text]
+    visible_band = Span { start: band.start, end: min(band.end, thickness) }
+    if span.end <= span.start or visible_band.end <= visible_band.start { continue }
+    (x, y) = if @is_rows { (visible_band, span) } else { (span, visible_band) }
+    (whole_x, whole_y) = if @is_rows { (band, whole) } else { (whole, band) }
+    is_sideways = @sideways.has(label.text)
+    (width, height) = if is_sideways {
+      (label.height, label.width)
+    } else {
+      (label.width, label.height)
+    }
+
+    cells.push(HeadingCell {
+      area: rect(x, y),
+      whole: rect(whole_x, whole_y),
+      label_area: rect(
+        slide(width, tree.align_x, whole_x, x),
+        slide(height, tree.align_y, whole_y, y),
+      ),
+      is_sideways,
+      text: label.text,
+      path,
+    })
+  }
+
+  (cells, slots.filter(slot => slot.span.start < slot.span.end))
+}
+
+test "every view is exactly the one that a plain layout gives" (seed: u32) {
+  var rng = random.new(seed)
+  for _ in 0..3 {
+    (row_tree, column_tree) = (random_tree(edit rng), random_tree(edit rng))
+    rows = turn(row_tree, true, Header(column_tree, false, []))
+    columns = turn(column_tree, false, rows)
+    (left, top) = (rows.thickness(), columns.thickness())
+
+    layout = lay_out(row_tree, column_tree)
+    expect (layout.header_width(), layout.header_height()) == (left, top)
+    expect (layout.width(), layout.height()) == (left + columns.length(), top + rows.length())
+
+    for window in [
+      whole_window(layout),
+      random_window(edit rng, layout),
+      random_window(edit rng, layout),
+    ] {
+      view = layout.view(window)
+      expect view.corner
+        == Rect { x: 0, y: 0, width: min(left, window.width), height: min(top, window.height) }
+      expect (view.row_headings, view.rows) == rows.view(row_tree, top, window)
+      expect (view.column_headings, view.columns) == columns.view(column_tree, left, window)
+
+      body = view.body()
+      expect body.size == view.rows.size * view.columns.size
+      for at, cell in body {
+        (row, column) = (view.rows[at / view.columns.size], view.columns[at % view.columns.size])
+        expect cell.row == row and cell.column == column
+        expect cell.area == rect(column.span, row.span)
+          and cell.whole == rect(column.whole, row.whole)
+      }
+    }
+  }
+}
