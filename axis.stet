@@ -143,6 +143,7 @@ spec fn Axis.is_in_header(self, frame: Frame, along: Int, across: Int) -> Bool {
 
 // Returns none if the frame shows nothing of the node's cell.
 fn Axis.heading_cell(self, index: Size, frame: Frame) -> HeadingCell? {
+  proved require index < @outline.nodes.size
   claim if result is some(cell) {
     cell.label_area.width == @outline.nodes[index].label.shown_width(cell.is_sideways)
       and cell.label_area.height == @outline.nodes[index].label.shown_height(cell.is_sideways)
@@ -222,8 +223,18 @@ spec fn Axis.count_covering(self, indexes: [Size], along: Int, across: Int) -> I
 
 spec fn Axis.edge(self, level: Int) -> Int { @placement.levels.edges.get(level) else 0 }
 
+// Whether some of a node's span is in start..end.
+spec fn Axis.reaches(self, index: Int, start: Int, end: Int) -> Bool {
+  0 <= index < @placement.spans.size
+    and max(@placement.spans[index].start, start) < min(@placement.spans[index].end, end)
+}
+
 // Returns the nodes whose spans the frame shows some of, depth first.
 fn Axis.nodes_in(self, frame: Frame) -> List<Size> {
+  claim every index in result {
+    @reaches(index, frame.scroll, frame.to_axis(frame.along.end))
+  }
+
   claim every along: Int, across: Int {
     if frame.along.has(along) {
       @count_covering(result, frame.to_axis(along), across)
@@ -242,8 +253,10 @@ fn Axis.nodes_in(self, frame: Frame) -> List<Size> {
 
 fn Axis.collect(self, index: Size, range: Span, edit found: List<Size>) {
   proved require index < @outline.nodes.size
+  proved require every each in found { @reaches(each, range.start, range.end) }
   decreases @outline.nodes.size - index
   claim terminates
+  claim every each in found { @reaches(each, range.start, range.end) }
   claim every along in range.start..range.end {
     every across: Int {
       @count_covering(found, along, across)

@@ -1,4 +1,5 @@
 // Flattens a tree into the headings that are visible, with a node for each subtotal.
+import ./entries { Entry, children_are_parts, parts_of, top_entry }
 import ./tree { CellSize, Heading, HeadingPath, Kind, Label, Subtotal, Tree }
 
 // The first node stands for the whole tree. It has level 0 to itself, and takes no room.
@@ -21,8 +22,14 @@ pub data Node {
 pub data Slots { first: Size = 0, count: Size = 0, total_cell_size: Int = 0 }
 
 // The nodes are in breadth-first order, so siblings are side by side, somewhere after their parent.
-pub type Outline { pub readonly nodes: List<Node>, pub readonly slots: List<Slots> }
+pub type Outline {
+  pub readonly nodes: List<Node>,
+  pub readonly slots: List<Slots>,
+  pub readonly tree: ProofOnly<Tree>,
+  pub readonly entries: ProofOnly<List<Entry>>,  // What each node stands for.
+}
   claim is_tree(@nodes) and @slots.size == @nodes.size
+  claim mirrors(@nodes, @entries, @tree, @nodes.size)
 
 pub spec fn is_tree(nodes: [Node]) -> Bool {
   has_root(nodes)
@@ -55,49 +62,91 @@ pub spec fn has_children_if_open(nodes: [Node], index: Int) -> Bool {
     and every child in first..end { nodes[child].parent == index }
 }
 
-pub fn Outline.new(tree: Tree) -> Outline {
-  nodes = list_visible(tree)
-  slots = number_slots(nodes)
-  Outline { nodes, slots }
+// The root stands for the tree, and a node's children for its entry's parts. That's only said of
+// the children of the nodes before `done`.
+pub spec fn mirrors(nodes: [Node], entries: [Entry], tree: Tree, done: Int) -> Bool {
+  entries.size == nodes.size > 0
+    and entries[root] == top_entry(tree)
+    and (every index in 1..nodes.size { mirrors_entry(nodes, entries, tree.cell_size, index) })
+    and every index in 0..done { mirrors_parts(nodes, entries, index) }
 }
 
-fn list_visible(tree: Tree) -> List<Node> {
-  claim is_tree(result)
+pub spec fn mirrors_entry(nodes: [Node], entries: [Entry], usual_size: Int, index: Int) -> Bool {
+  0 <= index < nodes.size == entries.size
+    and nodes[index].parent < index
+    and nodes[index].stands_for(entries[index], entries[nodes[index].parent], usual_size)
+}
+
+pub spec fn mirrors_parts(nodes: [Node], entries: [Entry], index: Int) -> Bool {
+  if not (0 <= index < nodes.size == entries.size) { return false }
+  (first, end) = (nodes[index].first_child, nodes[index].children_end)
+  first <= end <= entries.size and entries[index].parts == entries[first..end]
+}
+
+pub spec fn Node.stands_for(self, entry: Entry, parent: Entry, usual_size: Int) -> Bool {
+  @label == entry.label
+    and @kind == entry.kind
+    and @cell_size == (entry.cell_size else usual_size)
+    and if @kind is :subtotal {
+      entry.positions == parent.positions and entry.texts == parent.texts and entry.parts.size == 0
+    } else {
+      entry.positions == parent.positions + [@position]
+        and entry.texts == parent.texts + [@label.text]
+        and (entry.parts.size > 0) == (@kind is :open)
+    }
+}
+
+pub fn Outline.new(tree: Tree) -> Outline {
+  claim result.tree == tree
+
+  (nodes, entries) = list_visible(tree)
+  slots = number_slots(nodes)
+  Outline { nodes, slots, tree: proof_only(tree), entries }
+}
+
+// What's beneath a node in the caller's tree, which is shown if the node is open.
+type Branch { headings: [Heading], subtotal: read Subtotal? }
+
+spec fn Branch.is_beneath(self, entry: Entry) -> Bool {
+  entry.kind is not :open
+    or entry.parts == parts_of(entry.positions, entry.texts, @headings, @subtotal)
+}
+
+fn list_visible(tree: Tree) -> (List<Node>, ProofOnly<List<Entry>>) {
+  claim is_tree(result.0) and mirrors(result.0, result.1, tree, result.0.size)
 
   label = Label { text: "", width: 0, height: 0 }
   top = Node { label, kind: :open, level: 0, parent: root, position: 0, cell_size: tree.cell_size }
+
+  // Each of these has an item for each node.
   var nodes: List<Node> = [top]
-  adopt(edit nodes, root, children_of(root, 1, tree.headings, tree.total, tree.cell_size))
+  var branches: List<Branch> = [Branch { headings: tree.headings, subtotal: tree.total }]
+  var entries: ProofOnly<List<Entry>> = proof_only([top_entry(tree)])
 
-  // The open groups whose children haven't been listed yet, in the order of their nodes.
-  var waiting = Deque<read Heading>()
-  for heading in tree.headings {
-    if heading.kind() is :open { waiting.push_back(heading) }
-  }
-
-  var index = 1
+  var index = 0
   while index < nodes.size {
     // The nodes before index have their children.
-    invariant 1 <= index <= nodes.size and is_tree_up_to(nodes, index)
-    invariant every group in waiting { group.children.size > 0 }
+    invariant 0 <= index <= nodes.size and is_tree_up_to(nodes, index)
+    invariant mirrors(nodes, entries, tree, index) and branches.size == nodes.size
+    invariant every i in 0..nodes.size { branches[i].is_beneath(entries[i]) }
 
     if nodes[index].kind is :open {
-      group = waiting.pop_front() else panic("each open node was queued with its heading")
-      level = nodes[index].level + 1
-      adopt(
-        edit nodes,
-        index,
-        children_of(index, level, group.children, group.subtotal, tree.cell_size),
-      )
-      for heading in group.children {
-        if heading.kind() is :open { waiting.push_back(heading) }
-      }
+      branch = branches[index]
+      group: ProofOnly<Entry> = proof_only(entries[index])
+      children = children_of(index, nodes[index].level + 1, branch, tree.cell_size, group)
+      adopt(edit nodes, edit entries, index, children, proof_only(tree))
+      branches.append(branches_of(branch, group))
     }
 
     index += 1
   }
 
-  nodes
+  (nodes, entries)
+}
+
+spec fn stand_for_parts(children: [Node], group: Entry, usual_size: Int) -> Bool {
+  children.size == group.parts.size
+    and every i, child in children { child.stands_for(group.parts[i], group, usual_size) }
 }
 
 // The nodes from `done` on haven't been given their children yet.
@@ -111,17 +160,28 @@ spec fn is_tree_up_to(nodes: [Node], done: Int) -> Bool {
     }
 }
 
-fn adopt(edit nodes: List<Node>, parent: Size, take children: List<Node>) {
+fn adopt(
+  edit nodes: List<Node>,
+  edit entries: ProofOnly<List<Entry>>,
+  parent: Size,
+  take children: List<Node>,
+  tree: ProofOnly<Tree>,
+) {
   proved require is_tree_up_to(nodes, parent)
     and parent < nodes.size
     and nodes[parent].kind is :open
   proved require children.size > 0 or parent == root
   proved require every child in children { child.is_new(parent, nodes[parent].level + 1) }
+  proved require mirrors(nodes, entries, tree, parent)
+  proved require stand_for_parts(children, entries[parent], tree.cell_size)
   claim is_tree_up_to(nodes, parent + 1) and nodes.size >= old nodes.size
+  claim entries == old entries + (old entries)[parent].parts
+  claim mirrors(nodes, entries, tree, parent + 1)
 
   nodes[parent].first_child = nodes.size
   nodes.append(children)
   nodes[parent].children_end = nodes.size
+  entries = proof_only(entries + entries[parent].parts)
 }
 
 spec fn Node.is_new(self, parent: Int, level: Int) -> Bool {
@@ -131,15 +191,24 @@ spec fn Node.is_new(self, parent: Int, level: Int) -> Bool {
 fn children_of(
   parent: Size,
   level: Size,
-  headings: [Heading],
-  subtotal: Subtotal?,
+  branch: Branch,
   usual_size: CellSize,
+  group: ProofOnly<Entry>,
 ) -> List<Node> {
-  claim result.size == headings.size + Int(subtotal is not none)
+  proved require group.kind is :open and branch.is_beneath(group)
+  claim stand_for_parts(result, group, usual_size)
+  claim result.size == branch.headings.size + Int(branch.subtotal is not none)
   claim every child in result { child.is_new(parent, level) }
 
+  proof children_are_parts(group.positions, group.texts, branch.headings, branch.subtotal)
+  spec first = Int(branch.subtotal is some(sum) and sum.side is :before)
   var children = List<Node>()
-  for position, heading in headings {
+  for position, heading in branch.headings {
+    invariant children.size == position
+    invariant every i, child in children {
+      child.stands_for(group.parts[first + i], group, usual_size)
+    }
+
     cell_size = heading.cell_size else usual_size
     children.push(Node {
       label: heading.label,
@@ -151,13 +220,35 @@ fn children_of(
     })
   }
 
-  if subtotal is some(sum) {
+  if branch.subtotal is some(sum) {
     cell_size = sum.cell_size else usual_size
     node = Node { label: sum.label, kind: :subtotal, level, parent, position: 0, cell_size }
     children.insert(if sum.side is :before { 0 } else { children.size }, node)
   }
 
   children
+}
+
+// Returns a branch for each of the nodes that `children_of` returns.
+fn branches_of(branch: Branch, group: ProofOnly<Entry>) -> List<Branch> {
+  proved require group.kind is :open and branch.is_beneath(group)
+  claim result.size == group.parts.size
+  claim every i, each in result { each.is_beneath(group.parts[i]) }
+
+  proof children_are_parts(group.positions, group.texts, branch.headings, branch.subtotal)
+  var branches = List<Branch>()
+  for heading in branch.headings {
+    branches.push(Branch { headings: heading.children, subtotal: heading.subtotal })
+  }
+
+  if branch.subtotal is some(sum) {
+    branches.insert(if sum.side is :before { 0 } else { branches.size }, Branch {
+      headings: [],
+      subtotal: none,
+    })
+  }
+
+  branches
 }
 
 fn number_slots(nodes: [Node]) -> List<Slots> {
@@ -186,9 +277,15 @@ fn number_slots(nodes: [Node]) -> List<Slots> {
 }
 
 pub fn Outline.path(self, index: Size) -> HeadingPath {
+  proved require index < @nodes.size
+  claim @entries[index].has_path(result)
+
   var path = HeadingPath { positions: [], texts: [], kind: @nodes[index].kind }
   var at = if path.kind is :subtotal { @nodes[index].parent } else { index }
   while at != root {
+    invariant at < @nodes.size and @nodes[at].kind is not :subtotal
+    invariant @entries[index].positions == @entries[at].positions + path.positions.reversed()
+    invariant @entries[index].texts == @entries[at].texts + path.texts.reversed()
     decreases at
 
     path.positions.push(@nodes[at].position)
