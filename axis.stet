@@ -1,7 +1,8 @@
 // The rows or the columns of a table once they're laid out, and the part of them that a window
 // shows.
+import ./entries { Entry, visible_in }
 import ./geometry { Direction, Rect, Span }
-import ./outline { Outline, root }
+import ./outline { Outline, entry_leads_back, node_is_visible, root }
 import ./placement { Placement }
 import ./sticky { place_label }
 import ./tree { Align, HeadingPath, Length, Tree }
@@ -20,6 +21,7 @@ pub type Axis {
 // Lays out a tree with every heading upright.
 pub fn Axis.new(tree: Tree, direction: Direction) -> Axis {
   claim result.direction == direction and not result.placement.is_sideways.has(true)
+  claim result.tree() == tree
 
   outline = Outline(tree)
   placement = Placement(outline, direction, List.filled(outline.nodes.size, false))
@@ -36,6 +38,7 @@ pub fn Axis.new(tree: Tree, direction: Direction) -> Axis {
 // Turns narrow headings sideways, if that shrinks the table that this axis makes with the other.
 pub fn Axis.turn_headings(edit self, other: Axis) {
   claim identical(self, old self) or @area_with(other) < (old self).area_with(other)
+  claim @tree() == (old self).tree()
 
   is_candidate = List.filled_by(@outline.nodes.size, index => {
     label = @outline.nodes[index].label
@@ -46,6 +49,16 @@ pub fn Axis.turn_headings(edit self, other: Axis) {
   smaller =
     find_smaller(@outline, @direction, is_candidate, @placement, other.placement) else return
   @placement = smaller
+}
+
+pub spec fn Axis.tree(self) -> Tree { @outline.tree }
+
+// Where one of the tree's visible headings lies along the axis, before any scrolling.
+pub spec fn Axis.span_of(self, entry: Entry) -> Span { @placement.spans[@outline.index_of(entry)] }
+
+// Where it lies across the axis.
+pub spec fn Axis.band_of(self, entry: Entry) -> Span {
+  @placement.levels.band(@outline.nodes[@outline.index_of(entry)])
 }
 
 pub spec fn Axis.area_with(self, other: Axis) -> Int {
@@ -74,6 +87,8 @@ pub spec fn Frame.shows(self, along: Int, length: Int) -> Bool {
   @along.start <= along < @along.end and 0 <= @to_axis(along) < length
 }
 
+spec fn Frame.shift(self) -> Int { @along.start - @scroll }
+
 spec fn Frame.to_axis(self, along: Int) -> Int { along - @along.start + @scroll }
 
 pub data HeadingCell {
@@ -100,6 +115,48 @@ pub spec fn HeadingCell.holds_label(self) -> Bool {
     and (not @is_sideways or label.height > whole.width)
 }
 
+// The cell has this heading's path and text, and its label has the size that the caller measured.
+pub spec fn HeadingCell.shows(self, entry: Entry) -> Bool {
+  label = entry.label
+  entry.has_path(@path)
+    and @text == label.text
+    and @label_area.width == (if @is_sideways { label.height } else { label.width })
+    and @label_area.height == (if @is_sideways { label.width } else { label.height })
+}
+
+// The visible area is all of the cell that's inside these edges, and isn't empty.
+pub spec fn HeadingCell.is_clipped_to(self, left: Int, top: Int, right: Int, bottom: Int) -> Bool {
+  max(@whole.x, left) == @area.x < @area.x + @area.width == min(@whole.x + @whole.width, right)
+    and max(@whole.y, top)
+      == @area.y
+      < @area.y + @area.height
+      == min(@whole.y + @whole.height, bottom)
+}
+
+// The cell shows one of the tree's visible headings, in that heading's place moved along by
+// `shift`.
+pub spec fn Axis.has_cell(self, cell: HeadingCell, shift: Int) -> Bool {
+  any entry in visible_in(@tree()) { cell.shows(entry) and @is_place_of(entry, cell.whole, shift) }
+}
+
+pub spec fn Axis.is_place_of(self, entry: Entry, whole: Rect, shift: Int) -> Bool {
+  (span, band) = (@span_of(entry), @band_of(entry))
+  along = (span.start + shift, span.end - span.start)
+  across = (band.start, band.end - band.start)
+  (x, y) = if @direction is :rows { (across, along) } else { (along, across) }
+  (whole.x, whole.width) == x and (whole.y, whole.height) == y
+}
+
+spec fn Axis.is_clipped(self, cell: HeadingCell, frame: Frame) -> Bool {
+  (x, y) = if @direction is :rows {
+    (frame.across, frame.along)
+  } else {
+    (frame.along, frame.across)
+  }
+
+  cell.is_clipped_to(x.start, y.start, x.end, y.end)
+}
+
 // A row or a column of body cells.
 pub data Slot {
   index: Size,  // Among all the table's rows or columns, from 0.
@@ -110,6 +167,7 @@ pub data Slot {
 
 // Returns the heading cells that the frame shows, each group before its children.
 pub fn Axis.heading_cells(self, frame: Frame) -> List<HeadingCell> {
+  claim every cell in result { @has_cell(cell, frame.shift()) and @is_clipped(cell, frame) }
   claim every cell in result { cell.holds_label() and cell.keeps_label_in_sight() }
   claim every along: Int, across: Int {
     result.count(cell => @direction.is_in(cell.area, along, across)) == Int(
@@ -144,11 +202,7 @@ spec fn Axis.is_in_header(self, frame: Frame, along: Int, across: Int) -> Bool {
 // Returns none if the frame shows nothing of the node's cell.
 fn Axis.heading_cell(self, index: Size, frame: Frame) -> HeadingCell? {
   proved require index < @outline.nodes.size
-  claim if result is some(cell) {
-    cell.label_area.width == @outline.nodes[index].label.shown_width(cell.is_sideways)
-      and cell.label_area.height == @outline.nodes[index].label.shown_height(cell.is_sideways)
-  }
-
+  claim if result is some(cell) { @has_cell(cell, frame.shift()) and @is_clipped(cell, frame) }
   claim if result is some(cell) { cell.holds_label() and cell.keeps_label_in_sight() }
   claim every along: Int, across: Int {
     (result is some(cell) and @direction.is_in(cell.area, along, across))
@@ -162,6 +216,8 @@ fn Axis.heading_cell(self, index: Size, frame: Frame) -> HeadingCell? {
   area = @direction.rect(span.clip(frame.along), band.clip(frame.across))
   if area.width <= 0 or area.height <= 0 { return none }
 
+  proof node_is_visible(@outline, index)
+  proof entry_leads_back(@outline, index)
   is_sideways = @placement.is_sideways[index]
   label_area = Rect.of(
     place_label(node.label.shown_width(is_sideways), @align_x, whole.x_span(), area.x_span()),

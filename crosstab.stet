@@ -5,6 +5,7 @@
 pub module
 
 import ./axis { Axis, Frame }
+import ./entries
 import ./geometry
 import ./tree
 
@@ -22,12 +23,15 @@ pub type Span = geometry.Span
 pub type Rect = geometry.Rect
 pub type HeadingCell = axis.HeadingCell
 pub type Slot = axis.Slot
+pub type Entry = entries.Entry  // Only claims use this.
 
 // A table whose headings have been placed. It keeps its own copy of what it needs from the trees.
 pub type Layout { rows: Axis, columns: Axis }
   claim @rows.direction is :rows and @columns.direction is :columns
 
 pub fn lay_out(rows: Tree, columns: Tree) -> Layout {
+  claim result.rows.tree() == rows and result.columns.tree() == columns
+
   // The table is the one with every heading upright, or else it's smaller than that one.
   spec upright_rows = Axis(rows, :rows)
   spec upright_columns = Axis(columns, :columns)
@@ -73,6 +77,25 @@ pub data View {
 
 // Its time depends on how much the window shows, and hardly on the size of the table.
 pub fn Layout.view(self, window: Window) -> View {
+  // How far the window has moved the rows and the columns from where they are on their axes.
+  spec shift_y = @header_height() - window.scroll_y
+  spec shift_x = @header_width() - window.scroll_x
+  spec corner = result.corner
+
+  claim corner.x == 0 and corner.width == min(@header_width(), window.width)
+  claim corner.y == 0 and corner.height == min(@header_height(), window.height)
+
+  // Each heading cell is one of the caller's visible headings, clipped to its header.
+  claim every cell in result.row_headings {
+    @rows.has_cell(cell, shift_y)
+      and cell.is_clipped_to(0, corner.height, corner.width, window.height)
+  }
+
+  claim every cell in result.column_headings {
+    @columns.has_cell(cell, shift_x)
+      and cell.is_clipped_to(corner.width, 0, window.width, corner.height)
+  }
+
   claim every cell in result.row_headings { cell.holds_label() and cell.keeps_label_in_sight() }
   claim every cell in result.column_headings { cell.holds_label() and cell.keeps_label_in_sight() }
 

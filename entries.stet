@@ -15,6 +15,13 @@ pub spec fn Entry.has_path(self, path: HeadingPath) -> Bool {
   path.positions == @positions and path.texts == @texts and path.kind == @kind
 }
 
+// All of a tree's visible headings and subtotals.
+pub spec fn visible_in(tree: Tree) -> [Entry] { top_entry(tree).descendants() }
+
+pub spec fn Entry.descendants(self) -> [Entry] {
+  @parts.flat_map(part => [part] + part.descendants())
+}
+
 // The whole tree is like an open group that has no label.
 pub spec fn top_entry(tree: Tree) -> Entry {
   Entry {
@@ -96,6 +103,33 @@ pub proof fn children_are_parts(
   }
 
   each_heading_has_an_entry(positions, texts, headings, headings.size)
+}
+
+pub spec fn have_own_positions(parts: [Entry]) -> Bool {
+  opaque
+  every i in 0..parts.size {
+    every j in 0..parts.size { i == j or parts[i].positions != parts[j].positions }
+  }
+}
+
+pub proof fn parts_have_own_positions(
+  positions: [Int],
+  texts: [Text],
+  headings: [Heading],
+  subtotal: Subtotal?,
+) {
+  spec parts = parts_of(positions, texts, headings, subtotal)
+  claim have_own_positions(parts)
+
+  children_are_parts(positions, texts, headings, subtotal)
+  spec first = Int(subtotal is some(sum) and sum.side is :before)
+  prove every i, part in parts {
+    if first <= i < first + headings.size {
+      part.positions.size == positions.size + 1 and part.positions[positions.size] == i - first
+    } else {
+      part.positions.size == positions.size
+    }
+  }
 }
 
 proof fn each_heading_has_an_entry(

@@ -1,14 +1,14 @@
 // Places headings across their axis: downward for columns, and from left to right for rows.
 import ./geometry { Span }
-import ./outline { Node, Outline }
+import ./outline { Node, Outline, root }
 
-// Level n runs from edges[n] to edges[n + 1].
+// Level n runs from edges[n] to edges[n + 1]. Level 0 is the root's, and takes no room.
 pub type Levels { pub readonly edges: List<Int> }
-  claim @edges.size > 0 and @edges[0] == 0 and @edges.is_sorted()
+  claim @edges.size > 1 and @edges[0] == 0 and @edges[1] == 0 and @edges.is_sorted()
 
 // Makes the header as thin as it can be, given the room that each node's label takes across it.
 pub fn Levels.new(outline: Outline, label_sizes: [Int]) -> Levels {
-  proved require label_sizes.size == outline.nodes.size
+  proved require label_sizes.size == outline.nodes.size and label_sizes[root] == 0
   claim every i, node in outline.nodes { result.has_room(node, label_sizes[i]) }
 
   nodes = outline.nodes
@@ -17,7 +17,7 @@ pub fn Levels.new(outline: Outline, label_sizes: [Int]) -> Levels {
 
   var thickest = List.filled(deepest + 1, 0)
   for index, node in nodes {
-    invariant every size in thickest { size >= 0 }
+    invariant thickest[0] == 0 and every size in thickest { size >= 0 }
     invariant every i in 0..index {
       nodes[i].kind is not :open
         or (nodes[i].level < thickest.size and thickest[nodes[i].level] >= label_sizes[i])
@@ -38,6 +38,7 @@ pub fn Levels.new(outline: Outline, label_sizes: [Int]) -> Levels {
   // The other headings all reach the last level, so that one makes whatever room they still need.
   var end = edges[thickest.size]
   for index, node in nodes {
+    invariant deepest > 0 or end == 0
     invariant every i in 0..index {
       nodes[i].level < thickest.size and end >= edges[nodes[i].level] + label_sizes[i]
     }

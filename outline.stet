@@ -1,5 +1,10 @@
 // Flattens a tree into the headings that are visible, with a node for each subtotal.
-import ./entries { Entry, children_are_parts, parts_of, top_entry }
+part proofs/outline
+
+import ./entries {
+  Entry, children_are_parts, have_own_positions, parts_have_own_positions, parts_of, top_entry,
+  visible_in,
+}
 import ./tree { CellSize, Heading, HeadingPath, Kind, Label, Subtotal, Tree }
 
 // The first node stands for the whole tree. It has level 0 to itself, and takes no room.
@@ -80,7 +85,9 @@ pub spec fn mirrors_entry(nodes: [Node], entries: [Entry], usual_size: Int, inde
 pub spec fn mirrors_parts(nodes: [Node], entries: [Entry], index: Int) -> Bool {
   if not (0 <= index < nodes.size == entries.size) { return false }
   (first, end) = (nodes[index].first_child, nodes[index].children_end)
-  first <= end <= entries.size and entries[index].parts == entries[first..end]
+  first <= end <= entries.size
+    and entries[index].parts == entries[first..end]
+    and (first == end or have_own_positions(entries[index].parts))
 }
 
 pub spec fn Node.stands_for(self, entry: Entry, parent: Entry, usual_size: Int) -> Bool {
@@ -134,6 +141,7 @@ fn list_visible(tree: Tree) -> (List<Node>, ProofOnly<List<Entry>>) {
       branch = branches[index]
       group: ProofOnly<Entry> = proof_only(entries[index])
       children = children_of(index, nodes[index].level + 1, branch, tree.cell_size, group)
+      proof parts_have_own_positions(group.positions, group.texts, branch.headings, branch.subtotal)
       adopt(edit nodes, edit entries, index, children, proof_only(tree))
       branches.append(branches_of(branch, group))
     }
@@ -174,6 +182,7 @@ fn adopt(
   proved require every child in children { child.is_new(parent, nodes[parent].level + 1) }
   proved require mirrors(nodes, entries, tree, parent)
   proved require stand_for_parts(children, entries[parent], tree.cell_size)
+  proved require have_own_positions(entries[parent].parts)
   claim is_tree_up_to(nodes, parent + 1) and nodes.size >= old nodes.size
   claim entries == old entries + (old entries)[parent].parts
   claim mirrors(nodes, entries, tree, parent + 1)
@@ -274,6 +283,12 @@ fn number_slots(nodes: [Node]) -> List<Slots> {
   }
 
   slots
+}
+
+pub spec fn Outline.index_of(self, entry: Entry) -> Int {
+  claim 0 <= result < @nodes.size
+
+  @entries.find(entry) else root
 }
 
 pub fn Outline.path(self, index: Size) -> HeadingPath {
