@@ -1,8 +1,10 @@
 // The rows or the columns of a table once they're laid out, and the part of them that a window
 // shows.
-import ./entries { Entry, visible_in }
+import ./entries { Entry, slots_in, visible_in }
 import ./geometry { Direction, Rect, Span }
-import ./outline { Outline, entry_leads_back, node_is_visible, root }
+import ./outline {
+  Outline, entry_leads_back, node_is_visible, root, slots_are_counted, slots_are_numbered,
+}
 import ./placement { Placement }
 import ./sticky { place_label }
 import ./tree { Align, HeadingPath, Length, Tree }
@@ -42,8 +44,7 @@ pub fn Axis.turn_headings(edit self, other: Axis) {
 
   is_candidate = List.filled_by(@outline.nodes.size, index => {
     label = @outline.nodes[index].label
-    label.width <= @turn_up_to
-      and is_narrow(label, @outline.slots[index].total_cell_size, @direction)
+    label.width <= @turn_up_to and is_narrow(label, @outline.body_sizes[index], @direction)
   })
 
   smaller =
@@ -69,7 +70,12 @@ pub fn Axis.length(self) -> Int { @placement.length() }
 
 pub fn Axis.thickness(self) -> Int { @placement.thickness() }
 
-pub fn Axis.slot_count(self) -> Size { @outline.slots[root].count }
+pub fn Axis.slot_count(self) -> Size {
+  claim result == slots_in(@tree()).size
+
+  proof slots_are_counted(@outline, root)
+  @outline.slot_counts[root]
+}
 
 // A window as one axis sees it.
 pub data Frame {
@@ -165,6 +171,21 @@ pub data Slot {
   path: HeadingPath,
 }
 
+// The visible span is all of the slot that's in start..end, and isn't empty.
+pub spec fn Slot.is_clipped_to(self, start: Int, end: Int) -> Bool {
+  max(@whole.start, start) == @span.start < @span.end == min(@whole.end, end)
+}
+
+// The slot has the path and at least the cell size that the tree has at its index. It's in that
+// heading's place, moved along by `shift`.
+pub spec fn Axis.has_slot(self, slot: Slot, shift: Int) -> Bool {
+  entry = slots_in(@tree()).get(slot.index) else return false
+  entry.has_path(slot.path)
+    and slot.whole.start == @span_of(entry).start + shift
+    and slot.whole.end == @span_of(entry).end + shift
+    and slot.whole.end - slot.whole.start >= (entry.cell_size else @tree().cell_size)
+}
+
 // Returns the heading cells that the frame shows, each group before its children.
 pub fn Axis.heading_cells(self, frame: Frame) -> List<HeadingCell> {
   claim every cell in result { @has_cell(cell, frame.shift()) and @is_clipped(cell, frame) }
@@ -236,6 +257,10 @@ fn Axis.heading_cell(self, index: Size, frame: Frame) -> HeadingCell? {
 
 // Returns the slots that the frame shows, in order.
 pub fn Axis.slots(self, frame: Frame) -> List<Slot> {
+  claim every slot in result {
+    @has_slot(slot, frame.shift()) and slot.is_clipped_to(frame.along.start, frame.along.end)
+  }
+
   claim every along: Int {
     result.count(slot => slot.span.has(along)) == Int(frame.shows(along, @length()))
   }
@@ -252,15 +277,24 @@ pub fn Axis.slots(self, frame: Frame) -> List<Slot> {
         }
     }
 
-    node = @outline.nodes[index]
-    if node.kind is :open { continue }
-    whole = frame.to_window(@placement.spans[index])
-    span = whole.clip(frame.along)
-    slots.push(Slot { index: @outline.slots[index].first, span, whole, path: @outline.path(index) })
+    if @outline.nodes[index].kind is not :open { slots.push(@slot(index, frame)) }
   }
 
   prove indexes[..indexes.size] == indexes
   slots
+}
+
+fn Axis.slot(self, index: Size, frame: Frame) -> Slot {
+  proved require @reaches(index, frame.scroll, frame.to_axis(frame.along.end))
+  proved require @outline.nodes[index].kind is not :open
+  claim @has_slot(result, frame.shift())
+    and result.is_clipped_to(frame.along.start, frame.along.end)
+
+  proof slots_are_numbered(@outline, index)
+  proof entry_leads_back(@outline, index)
+  whole = frame.to_window(@placement.spans[index])
+  span = whole.clip(frame.along)
+  Slot { index: @outline.first_slots[index], span, whole, path: @outline.path(index) }
 }
 
 // Whether a node's cell covers a point of the axis. Here a slot's cell runs on through the body.

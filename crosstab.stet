@@ -5,7 +5,7 @@
 pub module
 
 import ./axis { Axis, Frame }
-import ./entries
+import ./entries { slots_in }
 import ./geometry
 import ./tree
 
@@ -58,9 +58,17 @@ pub fn Layout.header_width(self) -> Int { @rows.thickness() }
 // The height of the column header, which is where the body starts.
 pub fn Layout.header_height(self) -> Int { @columns.thickness() }
 
-pub fn Layout.row_count(self) -> Size { @rows.slot_count() }
+pub fn Layout.row_count(self) -> Size {
+  claim result == slots_in(@rows.tree()).size
 
-pub fn Layout.column_count(self) -> Size { @columns.slot_count() }
+  @rows.slot_count()
+}
+
+pub fn Layout.column_count(self) -> Size {
+  claim result == slots_in(@columns.tree()).size
+
+  @columns.slot_count()
+}
 
 // The room for the table, including its headers, which stay at the top and the left as it scrolls.
 // Scrolling past either end just leaves part of the window blank.
@@ -98,6 +106,16 @@ pub fn Layout.view(self, window: Window) -> View {
 
   claim every cell in result.row_headings { cell.holds_label() and cell.keeps_label_in_sight() }
   claim every cell in result.column_headings { cell.holds_label() and cell.keeps_label_in_sight() }
+
+  // Each row and each column is the one that the caller's tree has at its index, clipped to the
+  // body.
+  claim every row in result.rows {
+    @rows.has_slot(row, shift_y) and row.is_clipped_to(corner.height, window.height)
+  }
+
+  claim every column in result.columns {
+    @columns.has_slot(column, shift_x) and column.is_clipped_to(corner.width, window.width)
+  }
 
   // Each header is tiled exactly, and each point of the body is in one row and one column.
   claim every x: Int, y: Int {

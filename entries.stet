@@ -22,6 +22,13 @@ pub spec fn Entry.descendants(self) -> [Entry] {
   @parts.flat_map(part => [part] + part.descendants())
 }
 
+// The entries that have a row or a column of body cells, in order.
+pub spec fn slots_in(tree: Tree) -> [Entry] { top_entry(tree).slots() }
+
+pub spec fn Entry.slots(self) -> [Entry] {
+  if @kind is :open { @parts.flat_map(part => part.slots()) } else { [self] }
+}
+
 // The whole tree is like an open group that has no label.
 pub spec fn top_entry(tree: Tree) -> Entry {
   Entry {

@@ -2,8 +2,8 @@
 part proofs/outline
 
 import ./entries {
-  Entry, children_are_parts, have_own_positions, parts_have_own_positions, parts_of, top_entry,
-  visible_in,
+  Entry, children_are_parts, have_own_positions, parts_have_own_positions, parts_of, slots_in,
+  top_entry, visible_in,
 }
 import ./tree { CellSize, Heading, HeadingPath, Kind, Label, Subtotal, Tree }
 
@@ -23,17 +23,21 @@ pub data Node {
   children_end: Size = 0,
 }
 
-// The slots that a node spans.
-pub data Slots { first: Size = 0, count: Size = 0, total_cell_size: Int = 0 }
-
 // The nodes are in breadth-first order, so siblings are side by side, somewhere after their parent.
 pub type Outline {
   pub readonly nodes: List<Node>,
-  pub readonly slots: List<Slots>,
+
+  // For each node, the first of the slots that it spans, their number, and their cell sizes' sum.
+  pub readonly first_slots: List<Int>,
+  pub readonly slot_counts: List<Int>,
+  pub readonly body_sizes: List<Int>,
+
   pub readonly tree: ProofOnly<Tree>,
   pub readonly entries: ProofOnly<List<Entry>>,  // What each node stands for.
 }
-  claim is_tree(@nodes) and @slots.size == @nodes.size
+  claim is_tree(@nodes) and @body_sizes.size == @nodes.size
+  claim are_slot_counts(@nodes, @slot_counts)
+    and are_first_slots(@nodes, @slot_counts, @first_slots)
   claim mirrors(@nodes, @entries, @tree, @nodes.size)
 
 pub spec fn is_tree(nodes: [Node]) -> Bool {
@@ -107,8 +111,11 @@ pub fn Outline.new(tree: Tree) -> Outline {
   claim result.tree == tree
 
   (nodes, entries) = list_visible(tree)
-  slots = number_slots(nodes)
-  Outline { nodes, slots, tree: proof_only(tree), entries }
+  slot_counts = add_up(nodes, nodes.map(node => Int(node.kind is not :open)))
+  body_sizes =
+    add_up(nodes, nodes.map(node => if node.kind is :open { 0 } else { Int(node.cell_size) }))
+  first_slots = number_slots(nodes, slot_counts)
+  Outline { nodes, first_slots, slot_counts, body_sizes, tree: proof_only(tree), entries }
 }
 
 // What's beneath a node in the caller's tree, which is shown if the node is open.
@@ -260,29 +267,73 @@ fn branches_of(branch: Branch, group: ProofOnly<Entry>) -> List<Branch> {
   branches
 }
 
-fn number_slots(nodes: [Node]) -> List<Slots> {
+pub spec fn sum_between(values: [Int], start: Int, end: Int) -> Int {
+  if 0 <= start <= end <= values.size { values[start..end].sum() } else { 0 }
+}
+
+pub spec fn are_slot_counts(nodes: [Node], counts: [Int]) -> Bool {
+  counts.size == nodes.size and every i, node in nodes {
+    counts[i]
+      == Int(node.kind is not :open) + sum_between(counts, node.first_child, node.children_end)
+  }
+}
+
+pub spec fn are_first_slots(nodes: [Node], counts: [Int], firsts: [Int]) -> Bool {
+  firsts.size == nodes.size > 0
+    and firsts[root] == 0
+    and every index in 1..nodes.size { follows_its_siblings(nodes, counts, firsts, index) }
+}
+
+pub spec fn follows_its_siblings(nodes: [Node], counts: [Int], firsts: [Int], index: Int) -> Bool {
+  if not (0 < index < firsts.size <= nodes.size == counts.size and nodes[index].parent < index) {
+    return false
+  }
+
+  parent = nodes[index].parent
+  firsts[index]
+    == if index == nodes[parent].first_child {
+      firsts[parent]
+    } else {
+      firsts[index - 1] + counts[index - 1]
+    }
+}
+
+// Adds to each node's amount those of all the nodes beneath it.
+fn add_up(nodes: [Node], take amounts: List<Int>) -> List<Int> {
+  proved require is_tree(nodes) and amounts.size == nodes.size
   claim result.size == nodes.size
+  claim every i, node in nodes {
+    result[i] == (old amounts)[i] + sum_between(result, node.first_child, node.children_end)
+  }
 
-  var slots = List.filled(nodes.size, Slots {})
   for index in reverse 1..nodes.size {
-    node = nodes[index]
-    if node.kind is not :open {
-      slots[index] = Slots { count: 1, total_cell_size: node.cell_size }
+    invariant amounts.size == nodes.size
+    invariant every i, node in nodes {
+      amounts[i]
+        == (old amounts)[i] + sum_between(amounts, max(node.first_child, index), node.children_end)
     }
 
-    slots[node.parent].count += slots[index].count
-    slots[node.parent].total_cell_size += slots[index].total_cell_size
+    amounts[nodes[index].parent] += amounts[index]
   }
 
-  for index, node in nodes {
-    var next = slots[index].first
-    for child in node.first_child..node.children_end {
-      slots[child].first = next
-      next += slots[child].count
-    }
+  amounts
+}
+
+fn number_slots(nodes: [Node], counts: [Int]) -> List<Int> {
+  proved require is_tree(nodes) and are_slot_counts(nodes, counts)
+  claim are_first_slots(nodes, counts, result)
+
+  var firsts: List<Int> = [0]
+  for index in 1..nodes.size {
+    invariant firsts.size == index and firsts[root] == 0
+    invariant every i in 1..index { follows_its_siblings(nodes, counts, firsts, i) }
+
+    parent = nodes[index].parent
+    is_first_child = index == nodes[parent].first_child
+    firsts.push(if is_first_child { firsts[parent] } else { firsts[index - 1] + counts[index - 1] })
   }
 
-  slots
+  firsts
 }
 
 pub spec fn Outline.index_of(self, entry: Entry) -> Int {

@@ -3,11 +3,11 @@ import ./samples { group, leaf, regions, subtotal }
 // Describes each slot's path, in the order of the slots.
 fn slots(tree: Tree) -> List<Text> {
   outline = Outline(tree)
-  var found = List.filled(outline.slots[root].count, Text())
+  var found = List.filled(outline.slot_counts[root], Text())
   for index, node in outline.nodes {
     if node.kind is :open { continue }
     path = outline.path(index)
-    found[outline.slots[index].first] = "{path.positions} {path.texts.join("/")} {path.kind.name}"
+    found[outline.first_slots[index]] = "{path.positions} {path.texts.join("/")} {path.kind.name}"
   }
 
   found

@@ -1,6 +1,6 @@
 // Places headings along their axis: from left to right for columns, and downward for rows.
 import ./geometry { Span }
-import ./outline { Node, Outline, root }
+import ./outline { Node, Outline, has_a_slot, root }
 
 // The spans start at 0, and each open group spans exactly its children, among them its subtotal.
 pub spec fn are_nested(nodes: [Node], spans: [Span]) -> Bool {
@@ -28,7 +28,7 @@ pub fn assign_spans(outline: Outline, label_sizes: [Int]) -> List<Span> {
 
   nodes = outline.nodes
   needs = find_needs(outline, label_sizes)
-  slot_counts = outline.slots.map(slots => slots.count)
+  slot_counts = outline.slot_counts
 
   var spans = List.filled(nodes.size, Span { start: 0, end: needs[root] })
   for index, node in nodes {
@@ -40,6 +40,7 @@ pub fn assign_spans(outline: Outline, label_sizes: [Int]) -> List<Span> {
 
     if node.kind is not :open { continue }
     (first, end) = (node.first_child, node.children_end)
+    prove every child in first..end { slot_counts[child] > 0 } by { has_a_slot(outline, child) }
     parts = divide(spans[index], needs[first..end], slot_counts[first..end])
     spans[first..end].copy_from(parts)
   }
@@ -80,8 +81,9 @@ fn find_needs(outline: Outline, label_sizes: [Int]) -> List<Int> {
 
 // Cuts a parent's span into one for each child. Each gets what it needs, and the spare room is
 // shared so that every slot grows by the same amount, give or take one unit.
-fn divide(whole: Span, needs: [Int], slot_counts: [Size]) -> List<Span> {
+fn divide(whole: Span, needs: [Int], slot_counts: [Int]) -> List<Span> {
   proved require needs.size == slot_counts.size and every need in needs { need >= 0 }
+  proved require every count in slot_counts { count > 0 }
   proved require needs.sum() <= whole.end - whole.start
     and (needs.size > 0 or whole.start == whole.end)
   claim result.size == needs.size and whole.is_tiled_by(result)

@@ -52,3 +52,84 @@ pub proof fn entry_leads_back(outline: Outline, index: Int) {
 
   paths_differ(outline, index, outline.index_of(outline.entries[index]))
 }
+
+pub proof fn slots_are_counted(outline: Outline, index: Int) {
+  require 0 <= index < outline.nodes.size
+  decreases (outline.nodes.size - index, outline.nodes.size + 1)
+  claim outline.slot_counts[index] == outline.entries[index].slots().size
+
+  slots_of_parts_are_counted(outline, index, outline.entries[index].parts.size)
+}
+
+// The slots of a group's first `count` parts.
+spec fn slots_before(group: Entry, count: Int) -> [Entry] {
+  require 0 <= count <= group.parts.size
+
+  group.parts[..count].flat_map(part => part.slots())
+}
+
+proof fn slots_of_parts_are_counted(outline: Outline, index: Int, count: Int) {
+  require 0 <= index < outline.nodes.size and 0 <= count <= outline.entries[index].parts.size
+  decreases (outline.nodes.size - index, count)
+
+  spec first = outline.nodes[index].first_child
+  claim sum_between(outline.slot_counts, first, first + count)
+    == slots_before(outline.entries[index], count).size
+
+  if count > 0 {
+    slots_of_parts_are_counted(outline, index, count - 1)
+    slots_are_counted(outline, first + count - 1)
+    slots_follow(outline.entries[index], count - 1)
+  }
+}
+
+proof fn slots_follow(group: Entry, at: Int) {
+  require 0 <= at < group.parts.size and group.kind is :open
+  claim slots_before(group, at + 1) == slots_before(group, at) + group.parts[at].slots()
+  claim slots_before(group, at + 1).is_prefix_of(group.slots())
+}
+
+proof fn first_slot_follows_siblings(outline: Outline, index: Int) {
+  require root < index < outline.nodes.size
+  decreases index
+
+  spec parent = outline.nodes[index].parent
+  spec first = outline.nodes[parent].first_child
+  claim outline.first_slots[index]
+    == outline.first_slots[parent] + sum_between(outline.slot_counts, first, index)
+
+  if index > first { first_slot_follows_siblings(outline, index - 1) }
+}
+
+// A node's slots are among the tree's, starting at its first slot.
+pub proof fn slots_are_numbered(outline: Outline, index: Int) {
+  require 0 <= index < outline.nodes.size
+  decreases index
+
+  spec first = outline.first_slots[index]
+  spec slots = outline.entries[index].slots()
+  claim 0 <= first
+    and first + slots.size <= slots_in(outline.tree).size
+    and slots_in(outline.tree)[first..first + slots.size] == slots
+
+  if index != root {
+    spec parent = outline.nodes[index].parent
+    spec at = index - outline.nodes[parent].first_child
+    node_is_a_part(outline, index)
+    slots_are_numbered(outline, parent)
+    first_slot_follows_siblings(outline, index)
+    slots_of_parts_are_counted(outline, parent, at)
+    slots_follow(outline.entries[parent], at)
+  }
+}
+
+pub proof fn has_a_slot(outline: Outline, index: Int) {
+  require root < index < outline.nodes.size
+  decreases outline.nodes.size - index
+  claim outline.slot_counts[index] > 0
+
+  spec node = outline.nodes[index]
+  prove every child in node.first_child..node.children_end { outline.slot_counts[child] > 0 } by {
+    has_a_slot(outline, child)
+  }
+}
