@@ -187,6 +187,8 @@ pub fn View.body(self) -> List<BodyCell> {
   }
 
   claim every cell in result { cell.area == Rect.of(cell.column.span, cell.row.span) }
+  claim every cell in result { cell.whole == Rect.of(cell.column.whole, cell.row.whole) }
+  claim every cell in result { @rows.has(cell.row) and @columns.has(cell.column) }
 
   var cells = List<BodyCell>()
   for i, row in @rows {
