@@ -1,9 +1,12 @@
 // The rows or the columns of a table once they're laid out, and the part of them that a window
 // shows.
-import ./entries { Entry, slots_in, visible_in }
+part proofs/axis
+
+import ./entries { Entry, slots_in, top_entry, visible_in }
 import ./geometry { Direction, Rect, Span }
 import ./outline {
-  Outline, entry_leads_back, node_is_visible, root, slots_are_counted, slots_are_numbered,
+  Outline, descendants_have_nodes, entry_leads_back, node_is_visible, root, slots_are_counted,
+  slots_are_numbered,
 }
 import ./placement { Placement }
 import ./sticky { place_label }
@@ -60,6 +63,26 @@ pub spec fn Axis.span_of(self, entry: Entry) -> Span { @placement.spans[@outline
 // Where it lies across the axis.
 pub spec fn Axis.band_of(self, entry: Entry) -> Span {
   @placement.levels.band(@outline.nodes[@outline.index_of(entry)])
+}
+
+// The tree's top headings span the whole axis from the header's outer edge, and the rest are nested
+// beneath them.
+pub spec fn Axis.lays_out(self, tree: Tree) -> Bool {
+  top = top_entry(tree)
+  @tree() == tree
+    and @span_of(top).start == 0
+    and @span_of(top).end == @length()
+    and @band_of(top).end == 0
+    and @spans_its_parts(top)
+    and every entry in visible_in(tree) { @spans_its_parts(entry) }
+}
+
+// An open group spans exactly its children and its subtotal, which are directly beneath it. Any
+// other heading stretches to the body.
+pub spec fn Axis.spans_its_parts(self, entry: Entry) -> Bool {
+  if entry.kind is not :open { return @band_of(entry).end == @thickness() }
+  @span_of(entry).is_tiled_by(entry.parts.map(part => @span_of(part)))
+    and every part in entry.parts { @band_of(part).start == @band_of(entry).end }
 }
 
 pub spec fn Axis.area_with(self, other: Axis) -> Int {

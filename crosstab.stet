@@ -4,7 +4,7 @@
 
 pub module
 
-import ./axis { Axis, Frame }
+import ./axis { Axis, Frame, tree_is_laid_out }
 import ./entries { slots_in }
 import ./geometry
 import ./tree
@@ -30,7 +30,7 @@ pub type Layout { rows: Axis, columns: Axis }
   claim @rows.direction is :rows and @columns.direction is :columns
 
 pub fn lay_out(rows: Tree, columns: Tree) -> Layout {
-  claim result.rows.tree() == rows and result.columns.tree() == columns
+  claim result.rows.lays_out(rows) and result.columns.lays_out(columns)
 
   // The table is the one with every heading upright, or else it's smaller than that one.
   spec upright_rows = Axis(rows, :rows)
@@ -43,6 +43,8 @@ pub fn lay_out(rows: Tree, columns: Tree) -> Layout {
   // The rows go first, because what they gain doesn't depend on the columns.
   row_axis.turn_headings(column_axis)
   column_axis.turn_headings(row_axis)
+  proof tree_is_laid_out(row_axis)
+  proof tree_is_laid_out(column_axis)
   Layout { rows: row_axis, columns: column_axis }
 }
 

@@ -30,6 +30,19 @@ proof fn descendant_is_visible(outline: Outline, index: Int, entry: Entry) {
   }
 }
 
+pub proof fn descendants_have_nodes(outline: Outline, index: Int) {
+  require 0 <= index < outline.nodes.size
+  decreases outline.nodes.size - index
+  claim every entry in outline.entries[index].descendants() { outline.entries.has(entry) }
+
+  spec first = outline.nodes[index].first_child
+  prove every at, part in outline.entries[index].parts {
+    outline.entries.has(part) and every entry in part.descendants() { outline.entries.has(entry) }
+  } by {
+    descendants_have_nodes(outline, first + at)
+  }
+}
+
 // No two nodes have the same path.
 pub proof fn paths_differ(outline: Outline, a: Int, b: Int) {
   require 0 <= a < outline.nodes.size and 0 <= b < outline.nodes.size
