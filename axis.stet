@@ -5,8 +5,8 @@ part proofs/axis
 import ./entries { Entry, slots_in, top_entry, visible_in }
 import ./geometry { Direction, Rect, Span }
 import ./outline {
-  Outline, descendants_have_nodes, entry_leads_back, node_is_visible, root, slots_are_counted,
-  slots_are_numbered,
+  Outline, descendants_have_nodes, entry_leads_back, is_above, is_above_if_prefix, node_is_visible,
+  paths_differ, root, slots_are_counted, slots_are_numbered,
 }
 import ./placement { Placement }
 import ./sticky { place_label }
@@ -199,11 +199,26 @@ pub spec fn Slot.is_clipped_to(self, start: Int, end: Int) -> Bool {
   max(@whole.start, start) == @span.start < @span.end == min(@whole.end, end)
 }
 
+// A slot is exactly as long as its own heading, lies within each group on its path, and is clear of
+// every other heading.
+pub spec fn Slot.lines_up_with(self, heading: HeadingPath, start: Int, length: Int) -> Bool {
+  end = start + length
+  if heading == @path {
+    @whole.start == start and @whole.end == end
+  } else if heading.leads_to(@path) {
+    start <= @whole.start and @whole.end <= end
+  } else {
+    @whole.end <= start or end <= @whole.start
+  }
+}
+
 // The slot has the path and at least the cell size that the tree has at its index. It's in that
 // heading's place, moved along by `shift`.
 pub spec fn Axis.has_slot(self, slot: Slot, shift: Int) -> Bool {
   entry = slots_in(@tree()).get(slot.index) else return false
   entry.has_path(slot.path)
+    and entry.kind is not :open
+    and visible_in(@tree()).has(entry)
     and slot.whole.start == @span_of(entry).start + shift
     and slot.whole.end == @span_of(entry).end + shift
     and slot.whole.end - slot.whole.start >= (entry.cell_size else @tree().cell_size)
@@ -313,6 +328,7 @@ fn Axis.slot(self, index: Size, frame: Frame) -> Slot {
   claim @has_slot(result, frame.shift())
     and result.is_clipped_to(frame.along.start, frame.along.end)
 
+  proof node_is_visible(@outline, index)
   proof slots_are_numbered(@outline, index)
   proof entry_leads_back(@outline, index)
   whole = frame.to_window(@placement.spans[index])

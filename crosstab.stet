@@ -4,7 +4,7 @@
 
 pub module
 
-import ./axis { Axis, Frame, tree_is_laid_out }
+import ./axis { Axis, Frame, slot_lines_up, tree_is_laid_out }
 import ./entries { slots_in }
 import ./geometry
 import ./tree
@@ -117,6 +117,23 @@ pub fn Layout.view(self, window: Window) -> View {
 
   claim every column in result.columns {
     @columns.has_slot(column, shift_x) and column.is_clipped_to(corner.width, window.width)
+  }
+
+  // The headings beside a row or above a column are exactly those on its path.
+  claim every row in result.rows {
+    every cell in result.row_headings {
+      row.lines_up_with(cell.path, cell.whole.y, cell.whole.height)
+    }
+  } by {
+    slot_lines_up(@rows, row, shift_y)
+  }
+
+  claim every column in result.columns {
+    every cell in result.column_headings {
+      column.lines_up_with(cell.path, cell.whole.x, cell.whole.width)
+    }
+  } by {
+    slot_lines_up(@columns, column, shift_x)
   }
 
   // Each header is tiled exactly, and each point of the body is in one row and one column.

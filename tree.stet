@@ -62,6 +62,12 @@ pub data HeadingPath {
   kind: Kind,
 }
 
+// Whether the other path is this one, or goes on through the open group that this one ends at.
+pub spec fn HeadingPath.leads_to(self, other: HeadingPath) -> Bool {
+  if @kind is not :open { return self == other }
+  @positions.is_prefix_of(other.positions) and @texts.is_prefix_of(other.texts)
+}
+
 internal fn Heading.kind(self) -> Kind {
   if @children.is_empty() { :leaf } else if @is_collapsed { :collapsed } else { :open }
 }

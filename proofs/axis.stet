@@ -27,3 +27,115 @@ proof fn node_spans_its_parts(axis: Axis, index: Int) {
   prove entry.parts.map(part => axis.span_of(part))
     == axis.placement.spans[node.first_child..node.children_end]
 }
+
+pub proof fn slot_lines_up(axis: Axis, slot: Slot, shift: Int) {
+  require axis.has_slot(slot, shift)
+  claim every cell: HeadingCell {
+    if axis.has_cell(cell, shift) { lines_up(axis, slot, cell) }
+  } by {
+    slot_lines_up_with_cell(axis, slot, cell, shift)
+  }
+}
+
+spec fn lines_up(axis: Axis, slot: Slot, cell: HeadingCell) -> Bool {
+  match axis.direction {
+    :rows => slot.lines_up_with(cell.path, cell.whole.y, cell.whole.height)
+    :columns => slot.lines_up_with(cell.path, cell.whole.x, cell.whole.width)
+  }
+}
+
+proof fn slot_lines_up_with_cell(axis: Axis, slot: Slot, cell: HeadingCell, shift: Int) {
+  require axis.has_slot(slot, shift) and axis.has_cell(cell, shift)
+  claim lines_up(axis, slot, cell)
+
+  spec outline = axis.outline
+  descendants_have_nodes(outline, root)
+  spec b = outline.index_of(slots_in(outline.tree)[slot.index])
+  if visible_in(outline.tree)
+        .first_where(each => cell.shows(each) and axis.is_place_of(each, cell.whole, shift))
+      is some(entry) {
+    spec a = outline.index_of(entry)
+    prove outline.entries[a].has_path(cell.path) and outline.entries[b].has_path(slot.path)
+    if is_above(outline, a, b) {
+      ancestor_holds(axis, a, b)
+    } else {
+      if is_above(outline, b, a) { ancestor_holds(axis, b, a) }
+      cousins_are_apart(axis, a, b)
+      if cell.path == slot.path {
+        paths_differ(outline, a, b)
+      } else {
+        if cell.path.leads_to(slot.path) { is_above_if_prefix(outline, a, b) }
+      }
+    }
+  }
+}
+
+proof fn ancestor_holds(axis: Axis, a: Int, b: Int) {
+  require 0 <= a <= b < axis.outline.nodes.size and is_above(axis.outline, a, b)
+  decreases b
+
+  spec entries = axis.outline.entries
+  claim a == b or entries[a].kind is :open
+  claim axis.placement.spans[a].holds(axis.placement.spans[b])
+  claim entries[a].positions.is_prefix_of(entries[b].positions)
+  claim entries[a].texts.is_prefix_of(entries[b].texts)
+
+  if a != b {
+    ancestor_holds(axis, a, axis.outline.nodes[b].parent)
+    parent_holds(axis, b)
+  }
+}
+
+proof fn parent_holds(axis: Axis, index: Int) {
+  require root < index < axis.outline.nodes.size
+
+  spec spans = axis.placement.spans
+  spec parent = axis.outline.nodes[index].parent
+  claim spans[parent].holds(spans[index])
+
+  spec node = axis.outline.nodes[parent]
+  spec children = spans[node.first_child..node.children_end]
+  prove spans[parent].is_tiled_by(children) and children[index - node.first_child] == spans[index]
+}
+
+// Two nodes overlap only if one is above the other.
+proof fn cousins_are_apart(axis: Axis, a: Int, b: Int) {
+  require 0 <= a < axis.outline.nodes.size and 0 <= b < axis.outline.nodes.size
+  require not is_above(axis.outline, a, b) and not is_above(axis.outline, b, a)
+  decreases a + b
+
+  spec spans = axis.placement.spans
+  claim spans[a].end <= spans[b].start or spans[b].end <= spans[a].start
+
+  spec nodes = axis.outline.nodes
+  if b != root and not is_above(axis.outline, nodes[b].parent, a) {
+    cousins_are_apart(axis, a, nodes[b].parent)
+    parent_holds(axis, b)
+    return
+  }
+
+  if a != root and not is_above(axis.outline, nodes[a].parent, b) {
+    cousins_are_apart(axis, nodes[a].parent, b)
+    parent_holds(axis, a)
+    return
+  }
+
+  siblings_are_in_order(axis, min(a, b), max(a, b))
+}
+
+proof fn siblings_are_in_order(axis: Axis, a: Int, b: Int) {
+  require root < a < b < axis.outline.nodes.size
+  require axis.outline.nodes[a].parent == axis.outline.nodes[b].parent
+  decreases b
+
+  spec spans = axis.placement.spans
+  claim spans[a].end <= spans[b].start
+
+  spec parent = axis.outline.nodes[b].parent
+  spec node = axis.outline.nodes[parent]
+  spec children = spans[node.first_child..node.children_end]
+  prove spans[parent].is_tiled_by(children)
+  prove children[b - node.first_child] == spans[b]
+    and children[b - 1 - node.first_child] == spans[b - 1]
+  if a < b - 1 { siblings_are_in_order(axis, a, b - 1) }
+}

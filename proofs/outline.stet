@@ -47,7 +47,7 @@ pub proof fn descendants_have_nodes(outline: Outline, index: Int) {
 pub proof fn paths_differ(outline: Outline, a: Int, b: Int) {
   require 0 <= a < outline.nodes.size and 0 <= b < outline.nodes.size
   require outline.entries[a].positions == outline.entries[b].positions
-  require outline.entries[a].kind == outline.entries[b].kind
+  require (outline.entries[a].kind is :subtotal) == (outline.entries[b].kind is :subtotal)
   decreases a
   claim a == b
 
@@ -64,6 +64,29 @@ pub proof fn entry_leads_back(outline: Outline, index: Int) {
   claim outline.index_of(outline.entries[index]) == index
 
   paths_differ(outline, index, outline.index_of(outline.entries[index]))
+}
+
+// Whether a is b or one of its ancestors.
+pub spec fn is_above(outline: Outline, a: Int, b: Int) -> Bool {
+  decreases b
+  claim if result { a <= b }
+
+  a == b or (root < b < outline.nodes.size and is_above(outline, a, outline.nodes[b].parent))
+}
+
+pub proof fn is_above_if_prefix(outline: Outline, a: Int, b: Int) {
+  require 0 <= a < outline.nodes.size and 0 <= b < outline.nodes.size
+  require outline.nodes[a].kind is :open
+  require outline.entries[a].positions.is_prefix_of(outline.entries[b].positions)
+  decreases b
+  claim is_above(outline, a, b)
+
+  if outline.nodes[b].kind is :subtotal
+      or outline.entries[a].positions.size < outline.entries[b].positions.size {
+    is_above_if_prefix(outline, a, outline.nodes[b].parent)
+  } else {
+    paths_differ(outline, a, b)
+  }
 }
 
 pub proof fn slots_are_counted(outline: Outline, index: Int) {
