@@ -9,7 +9,7 @@ import ./outline {
   paths_differ, root, slots_are_counted, slots_are_numbered,
 }
 import ./placement { Placement }
-import ./sticky { place_label }
+import ./sticky { is_aligned, place_label }
 import ./tree { Align, HeadingPath, Length, Tree }
 import ./turning { find_smaller, is_narrow }
 
@@ -22,6 +22,8 @@ pub type Axis {
   turn_up_to: Length,
 }
   claim @placement.suits(@outline, @direction)
+  claim @align_x == @outline.tree.align_x and @align_y == @outline.tree.align_y
+  claim @turn_up_to == @outline.tree.turn_up_to
 
 // Lays out a tree with every heading upright.
 pub fn Axis.new(tree: Tree, direction: Direction) -> Axis {
@@ -144,6 +146,19 @@ pub spec fn HeadingCell.holds_label(self) -> Bool {
     and (not @is_sideways or label.height > whole.width)
 }
 
+// The label is aligned as the tree asks, and is only turned if the tree allows that.
+pub spec fn HeadingCell.obeys(self, tree: Tree) -> Bool {
+  (label, whole, area) = (@label_area, @whole, @area)
+  is_aligned(tree.align_x, (label.x, label.width), (whole.x, whole.width), (area.x, area.width))
+    and is_aligned(
+      tree.align_y,
+      (label.y, label.height),
+      (whole.y, whole.height),
+      (area.y, area.height),
+    )
+    and (not @is_sideways or 0 < label.width < label.height <= tree.turn_up_to)
+}
+
 // The cell has this heading's path and text, and its label has the size that the caller measured.
 pub spec fn HeadingCell.shows(self, entry: Entry) -> Bool {
   label = entry.label
@@ -227,7 +242,10 @@ pub spec fn Axis.has_slot(self, slot: Slot, shift: Int) -> Bool {
 // Returns the heading cells that the frame shows, each group before its children.
 pub fn Axis.heading_cells(self, frame: Frame) -> List<HeadingCell> {
   claim every cell in result { @has_cell(cell, frame.shift()) and @is_clipped(cell, frame) }
-  claim every cell in result { cell.holds_label() and cell.keeps_label_in_sight() }
+  claim every cell in result {
+    cell.holds_label() and cell.keeps_label_in_sight() and cell.obeys(@tree())
+  }
+
   claim every along: Int, across: Int {
     result.count(cell => @direction.is_in(cell.area, along, across)) == Int(
       frame.shows(along, @length()) and frame.across.has(across) and 0 <= across < @thickness()
@@ -262,7 +280,10 @@ spec fn Axis.is_in_header(self, frame: Frame, along: Int, across: Int) -> Bool {
 fn Axis.heading_cell(self, index: Size, frame: Frame) -> HeadingCell? {
   proved require index < @outline.nodes.size
   claim if result is some(cell) { @has_cell(cell, frame.shift()) and @is_clipped(cell, frame) }
-  claim if result is some(cell) { cell.holds_label() and cell.keeps_label_in_sight() }
+  claim if result is some(cell) {
+    cell.holds_label() and cell.keeps_label_in_sight() and cell.obeys(@tree())
+  }
+
   claim every along: Int, across: Int {
     (result is some(cell) and @direction.is_in(cell.area, along, across))
       == (@is_in_header(frame, along, across) and @covers(index, frame.to_axis(along), across))

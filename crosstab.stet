@@ -106,8 +106,13 @@ pub fn Layout.view(self, window: Window) -> View {
       and cell.is_clipped_to(corner.width, 0, window.width, corner.height)
   }
 
-  claim every cell in result.row_headings { cell.holds_label() and cell.keeps_label_in_sight() }
-  claim every cell in result.column_headings { cell.holds_label() and cell.keeps_label_in_sight() }
+  claim every cell in result.row_headings {
+    cell.holds_label() and cell.keeps_label_in_sight() and cell.obeys(@rows.tree())
+  }
+
+  claim every cell in result.column_headings {
+    cell.holds_label() and cell.keeps_label_in_sight() and cell.obeys(@columns.tree())
+  }
 
   // Each row and each column is the one that the caller's tree has at its index, clipped to the
   // body.

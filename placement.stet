@@ -13,11 +13,18 @@ pub type Placement {
 // Parents span their children, and each cell holds its label, which is turned only if it has to be.
 pub spec fn Placement.suits(self, outline: Outline, direction: Direction) -> Bool {
   are_nested(outline.nodes, @spans)
-    and @is_sideways.size == outline.nodes.size
+    and can_all_turn(outline, @is_sideways)
     and every index, node in outline.nodes {
       @holds_label(index, node, direction)
         and (node.kind is :open or @spans[index].end - @spans[index].start >= node.cell_size)
     }
+}
+
+// Each chosen label has some height, is wider than that, and is within the tree's limit.
+pub spec fn can_all_turn(outline: Outline, is_chosen: [Bool]) -> Bool {
+  is_chosen.size == outline.nodes.size and every index, node in outline.nodes {
+    not is_chosen[index] or 0 < node.label.height < node.label.width <= outline.tree.turn_up_to
+  }
 }
 
 pub spec fn Placement.holds_label(self, index: Int, node: Node, direction: Direction) -> Bool {
@@ -38,6 +45,7 @@ pub spec fn Placement.holds_label(self, index: Int, node: Node, direction: Direc
 // A node that may turn asks only for the width that its label takes sideways. Widths are settled
 // first, so that a label can stay upright if its cell comes out wide enough anyway.
 pub fn Placement.new(outline: Outline, direction: Direction, may_turn: [Bool]) -> Placement {
+  proved require can_all_turn(outline, may_turn)
   claim result.suits(outline, direction)
   claim every i, is_turned in result.is_sideways { may_turn[i] or not is_turned }
 

@@ -3,7 +3,7 @@
 // Turning is decided for a level at a time, since one turned label thickens the level for them all.
 import ./geometry { Direction }
 import ./outline { Outline }
-import ./placement { Placement }
+import ./placement { Placement, can_all_turn }
 import ./tree { Label }
 
 // Whether a heading is a candidate for turning, given what its body cells need along its axis.
@@ -31,7 +31,7 @@ pub fn find_smaller(
   upright: Placement,
   other: Placement,
 ) -> Placement? {
-  proved require upright.suits(outline, direction)
+  proved require upright.suits(outline, direction) and can_all_turn(outline, is_candidate)
   claim if result is some(found) { found.suits(outline, direction) }
   claim if result is some(found) { table_area(found, other) < table_area(upright, other) }
 
@@ -70,6 +70,8 @@ fn place_turning(
   is_candidate: [Bool],
   levels: Set<Size>,
 ) -> Placement {
+  proved require can_all_turn(outline, is_candidate)
+
   nodes = outline.nodes
   may_turn = List.filled_by(nodes.size, i => is_candidate[i] and levels.has(nodes[i].level))
   Placement(outline, direction, may_turn)
