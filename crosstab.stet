@@ -4,6 +4,8 @@
 
 pub module
 
+must terminate
+
 import ./axis { Axis, Frame, slot_lines_up, tree_is_laid_out }
 import ./entries { slots_in }
 import ./geometry

@@ -10,6 +10,10 @@ import ./tree { CellSize, Heading, HeadingPath, Kind, Label, Subtotal, Tree }
 // The first node stands for the whole tree. It has level 0 to itself, and takes no room.
 pub const root = 0
 
+// With many more than this, a table's width or height might not fit in an Int. A tree so large
+// would take hundreds of gigabytes.
+pub const max_nodes = 1_000_000_000
+
 pub data Node {
   label: Label,
   kind: Kind,
@@ -35,7 +39,7 @@ pub type Outline {
   pub readonly tree: ProofOnly<Tree>,
   pub readonly entries: ProofOnly<List<Entry>>,  // What each node stands for.
 }
-  claim is_tree(@nodes) and @body_sizes.size == @nodes.size
+  claim is_tree(@nodes) and @body_sizes.size == @nodes.size <= max_nodes
   claim are_slot_counts(@nodes, @slot_counts)
     and are_first_slots(@nodes, @slot_counts, @first_slots)
   claim mirrors(@nodes, @entries, @tree, @nodes.size)
@@ -127,7 +131,8 @@ spec fn Branch.is_beneath(self, entry: Entry) -> Bool {
 }
 
 fn list_visible(tree: Tree) -> (List<Node>, ProofOnly<List<Entry>>) {
-  claim is_tree(result.0) and mirrors(result.0, result.1, tree, result.0.size)
+  claim is_tree(result.0) and result.0.size <= max_nodes
+  claim mirrors(result.0, result.1, tree, result.0.size)
 
   label = Label { text: "", width: 0, height: 0 }
   top = Node { label, kind: :open, level: 0, parent: root, position: 0, cell_size: tree.cell_size }
@@ -143,6 +148,8 @@ fn list_visible(tree: Tree) -> (List<Node>, ProofOnly<List<Entry>>) {
     invariant 0 <= index <= nodes.size and is_tree_up_to(nodes, index)
     invariant mirrors(nodes, entries, tree, index) and branches.size == nodes.size
     invariant every i in 0..nodes.size { branches[i].is_beneath(entries[i]) }
+    invariant nodes.size <= max_nodes
+    decreases max_nodes - index
 
     if nodes[index].kind is :open {
       branch = branches[index]
@@ -151,6 +158,7 @@ fn list_visible(tree: Tree) -> (List<Node>, ProofOnly<List<Entry>>) {
       proof parts_have_own_positions(group.positions, group.texts, branch.headings, branch.subtotal)
       adopt(edit nodes, edit entries, index, children, proof_only(tree))
       branches.append(branches_of(branch, group))
+      if nodes.size > max_nodes { panic("a tree has to show fewer than a billion headings") }
     }
 
     index += 1

@@ -1,7 +1,7 @@
 // The trees of measured headings that a caller passes in, and the paths that lead through them.
 
-// Lengths are whole numbers, in any unit, so that cells meet exactly. With 32 bits each, as many as
-// fit in memory can be added up in an Int.
+// Lengths are whole numbers, in any unit, so that cells meet exactly. With 32 bits each, two
+// billion of them can be added up in an Int.
 pub const max_length = 0xffff_ffff
 
 pub type Length = Int where 0 <= it <= max_length
