@@ -5,8 +5,8 @@ part proofs/axis
 import ./entries { Entry, slots_in, top_entry, visible_in }
 import ./geometry { Direction, Rect, Span }
 import ./outline {
-  Outline, descendants_have_nodes, entry_leads_back, is_above, is_above_if_prefix, node_is_visible,
-  paths_differ, root, slots_are_counted, slots_are_numbered,
+  Outline, descendants_have_nodes, entry_leads_back, is_above, is_above_if_prefix, max_extent,
+  node_is_visible, paths_differ, root, slots_are_counted, slots_are_numbered,
 }
 import ./placement { Placement }
 import ./sticky { is_aligned, place_label }
@@ -107,9 +107,13 @@ pub data Frame {
   along: Span,  // The part of the window that the other axis's header leaves free.
   across: Span,
   scroll: Int,  // The position on the axis that's shown at along.start.
-}
+} where 0 <= along.start <= along.end <= 1 << 56 and 0 <= across.start <= across.end <= 1 << 56
 
 fn Frame.to_window(self, span: Span) -> Span {
+  // Some of the span is in the frame, so the scroll position is too near it to overflow.
+  proved require 0 <= span.start <= span.end <= max_extent
+  proved require @scroll < span.end and span.start < @to_axis(@along.end)
+
   Span { start: span.start - @scroll + @along.start, end: span.end - @scroll + @along.start }
 }
 
@@ -207,7 +211,7 @@ pub data Slot {
   span: Span,   // The part that's visible, which is never empty.
   whole: Span,  // The slot before it was clipped.
   path: HeadingPath,
-}
+} where span.is_measurable() and whole.is_measurable()
 
 // The visible span is all of the slot that's in start..end, and isn't empty.
 pub spec fn Slot.is_clipped_to(self, start: Int, end: Int) -> Bool {
@@ -278,7 +282,7 @@ spec fn Axis.is_in_header(self, frame: Frame, along: Int, across: Int) -> Bool {
 
 // Returns none if the frame shows nothing of the node's cell.
 fn Axis.heading_cell(self, index: Size, frame: Frame) -> HeadingCell? {
-  proved require index < @outline.nodes.size
+  proved require @is_in_frame(index, frame)
   claim if result is some(cell) { @has_cell(cell, frame.shift()) and @is_clipped(cell, frame) }
   claim if result is some(cell) {
     cell.holds_label() and cell.keeps_label_in_sight() and cell.obeys(@tree())
@@ -344,12 +348,13 @@ pub fn Axis.slots(self, frame: Frame) -> List<Slot> {
 }
 
 fn Axis.slot(self, index: Size, frame: Frame) -> Slot {
-  proved require @reaches(index, frame.scroll, frame.to_axis(frame.along.end))
+  proved require @is_in_frame(index, frame)
   proved require @outline.nodes[index].kind is not :open
   claim @has_slot(result, frame.shift())
     and result.is_clipped_to(frame.along.start, frame.along.end)
 
   proof node_is_visible(@outline, index)
+  proof slots_are_counted(@outline, root)
   proof slots_are_numbered(@outline, index)
   proof entry_leads_back(@outline, index)
   whole = frame.to_window(@placement.spans[index])
@@ -379,12 +384,13 @@ spec fn Axis.reaches(self, index: Int, start: Int, end: Int) -> Bool {
     and max(@placement.spans[index].start, start) < min(@placement.spans[index].end, end)
 }
 
+spec fn Axis.is_in_frame(self, index: Int, frame: Frame) -> Bool {
+  @reaches(index, frame.scroll, frame.to_axis(frame.along.end))
+}
+
 // Returns the nodes whose spans the frame shows some of, depth first.
 fn Axis.nodes_in(self, frame: Frame) -> List<Size> {
-  claim every index in result {
-    @reaches(index, frame.scroll, frame.to_axis(frame.along.end))
-  }
-
+  claim every index in result { @is_in_frame(index, frame) }
   claim every along: Int, across: Int {
     if frame.along.has(along) {
       @count_covering(result, frame.to_axis(along), across)

@@ -4,6 +4,7 @@
 
 pub module
 
+must only panic explicitly
 must terminate
 
 import ./axis { Axis, Frame, slot_lines_up, tree_is_laid_out }
@@ -212,8 +213,8 @@ pub fn View.body(self) -> List<BodyCell> {
       == @rows.count(row => row.span.has(y)) * @columns.count(column => column.span.has(x))
   }
 
-  claim every cell in result { cell.area == Rect.of(cell.column.span, cell.row.span) }
-  claim every cell in result { cell.whole == Rect.of(cell.column.whole, cell.row.whole) }
+  claim every cell in result { cell.area.has_spans(cell.column.span, cell.row.span) }
+  claim every cell in result { cell.whole.has_spans(cell.column.whole, cell.row.whole) }
   claim every cell in result { @rows.has(cell.row) and @columns.has(cell.column) }
 
   var cells = List<BodyCell>()

@@ -3,7 +3,14 @@
 // The positions from start up to, but not including, end.
 pub data Span { start: Int, end: Int }
 
-pub fn Span.size(self) -> Int { @end - @start }
+// Whether its size fits in an Int, as that of every span in a view does.
+pub fn Span.is_measurable(self) -> Bool { @end.checked_sub(@start) is not none }
+
+pub fn Span.size(self) -> Int {
+  require @is_measurable()
+
+  @end - @start
+}
 
 pub fn Span.has(self, position: Int) -> Bool { @start <= position < @end }
 
@@ -28,18 +35,36 @@ pub fn Span.clip(self, other: Span) -> Span {
 pub data Rect { x: Int, y: Int, width: Int, height: Int }
 
 pub fn Rect.of(x: Span, y: Span) -> Rect {
+  require x.is_measurable() and y.is_measurable()
+
   Rect { x: x.start, y: y.start, width: x.size(), height: y.size() }
 }
 
-pub fn Rect.x_span(self) -> Span { Span { start: @x, end: @x + @width } }
+pub spec fn Rect.has_spans(self, x: Span, y: Span) -> Bool {
+  @x == x.start and @x + @width == x.end and @y == y.start and @y + @height == y.end
+}
 
-pub fn Rect.y_span(self) -> Span { Span { start: @y, end: @y + @height } }
+pub fn Rect.x_span(self) -> Span {
+  require @x.checked_add(@width) is not none
+
+  Span { start: @x, end: @x + @width }
+}
+
+pub fn Rect.y_span(self) -> Span {
+  require @y.checked_add(@height) is not none
+
+  Span { start: @y, end: @y + @height }
+}
 
 pub spec fn Rect.covers(self, x: Int, y: Int) -> Bool {
   @x <= x < @x + @width and @y <= y < @y + @height
 }
 
-pub fn Rect.has(self, x: Int, y: Int) -> Bool { @x <= x < @x + @width and @y <= y < @y + @height }
+pub fn Rect.has(self, x: Int, y: Int) -> Bool {
+  claim result == @covers(x, y)
+
+  @x <= x and i128(x) - @x < @width and @y <= y and i128(y) - @y < @height
+}
 
 // Which of a table's two axes is meant. Columns follow each other along x, and rows along y.
 pub type Direction = rows | columns
@@ -50,6 +75,8 @@ pub spec fn Direction.is_in(self, area: Rect, along: Int, across: Int) -> Bool {
 }
 
 pub fn Direction.rect(self, along: Span, across: Span) -> Rect {
+  proved require along.is_measurable() and across.is_measurable()
+
   match self {
     :rows => Rect.of(across, along)
     :columns => Rect.of(along, across)

@@ -5,7 +5,7 @@ import ./entries {
   Entry, children_are_parts, have_own_positions, parts_have_own_positions, parts_of, slots_in,
   top_entry, visible_in,
 }
-import ./tree { CellSize, Heading, HeadingPath, Kind, Label, Subtotal, Tree }
+import ./tree { CellSize, Heading, HeadingPath, Kind, Label, Subtotal, Tree, max_length }
 
 // The first node stands for the whole tree. It has level 0 to itself, and takes no room.
 pub const root = 0
@@ -13,6 +13,9 @@ pub const root = 0
 // With many more than this, a table's width or height might not fit in an Int. A tree so large
 // would take hundreds of gigabytes.
 pub const max_nodes = 1_000_000_000
+
+// No axis is longer or thicker than this.
+pub const max_extent = max_nodes * max_length
 
 pub data Node {
   label: Label,
@@ -40,6 +43,8 @@ pub type Outline {
   pub readonly entries: ProofOnly<List<Entry>>,  // What each node stands for.
 }
   claim is_tree(@nodes) and @body_sizes.size == @nodes.size <= max_nodes
+  claim every count in @slot_counts { 0 <= count <= max_nodes }
+  claim every size in @body_sizes { 0 <= size <= max_extent }
   claim are_slot_counts(@nodes, @slot_counts)
     and are_first_slots(@nodes, @slot_counts, @first_slots)
   claim mirrors(@nodes, @entries, @tree, @nodes.size)
@@ -62,7 +67,7 @@ pub spec fn has_parent(nodes: [Node], index: Int) -> Bool {
   0 <= index < nodes.size
     and nodes[index].parent < index
     and nodes[nodes[index].parent].first_child <= index < nodes[nodes[index].parent].children_end
-    and nodes[index].level == nodes[nodes[index].parent].level + 1
+    and nodes[index].level == nodes[nodes[index].parent].level + 1 <= index
 }
 
 // Only the root can be open without having any.
@@ -309,13 +314,15 @@ pub spec fn follows_its_siblings(nodes: [Node], counts: [Int], firsts: [Int], in
 // Adds to each node's amount those of all the nodes beneath it.
 fn add_up(nodes: [Node], take amounts: List<Int>) -> List<Int> {
   proved require is_tree(nodes) and amounts.size == nodes.size
-  claim result.size == nodes.size
+  proved require amounts.sum() <= max_extent and every amount in amounts { amount >= 0 }
+  claim result.size == nodes.size and every total in result { 0 <= total <= (old amounts).sum() }
   claim every i, node in nodes {
     result[i] == (old amounts)[i] + sum_between(result, node.first_child, node.children_end)
   }
 
   for index in reverse 1..nodes.size {
-    invariant amounts.size == nodes.size
+    invariant amounts.size == nodes.size and amounts[..index].sum() == (old amounts).sum()
+    invariant every total in amounts { 0 <= total <= (old amounts).sum() }
     invariant every i, node in nodes {
       amounts[i]
         == (old amounts)[i] + sum_between(amounts, max(node.first_child, index), node.children_end)
@@ -329,11 +336,13 @@ fn add_up(nodes: [Node], take amounts: List<Int>) -> List<Int> {
 
 fn number_slots(nodes: [Node], counts: [Int]) -> List<Int> {
   proved require is_tree(nodes) and are_slot_counts(nodes, counts)
+  proved require nodes.size <= max_nodes and every count in counts { 0 <= count <= max_nodes }
   claim are_first_slots(nodes, counts, result)
 
   var firsts: List<Int> = [0]
   for index in 1..nodes.size {
     invariant firsts.size == index and firsts[root] == 0
+    invariant every first in firsts { 0 <= first <= index * max_nodes }
     invariant every i in 1..index { follows_its_siblings(nodes, counts, firsts, i) }
 
     parent = nodes[index].parent

@@ -1,14 +1,16 @@
 // Gives each heading of one axis a cell that holds its label.
 import ./geometry { Direction, Span }
 import ./levels { Levels }
-import ./outline { Node, Outline, root }
+import ./outline { Node, Outline, max_extent, root }
 import ./spans { are_nested, assign_spans }
+import ./tree { Length }
 
 pub type Placement {
   pub readonly spans: List<Span>,
   pub readonly levels: Levels,
   pub readonly is_sideways: List<Bool>,
 }
+  claim @spans.size > 0 and 0 <= @spans[root].end <= max_extent
 
 // Parents span their children, and each cell holds its label, which is turned only if it has to be.
 pub spec fn Placement.suits(self, outline: Outline, direction: Direction) -> Bool {
@@ -65,7 +67,9 @@ pub fn Placement.new(outline: Outline, direction: Direction, may_turn: [Bool]) -
   }
 }
 
-fn heights(outline: Outline, is_sideways: [Bool]) -> List<Int> {
+fn heights(outline: Outline, is_sideways: [Bool]) -> List<Length> {
+  proved require is_sideways.size == outline.nodes.size
+
   List.filled_by(outline.nodes.size, i => outline.nodes[i].label.shown_height(is_sideways[i]))
 }
 

@@ -1,12 +1,13 @@
 // Places headings along their axis: from left to right for columns, and downward for rows.
 import ./geometry { Span }
-import ./outline { Node, Outline, has_a_slot, root }
+import ./outline { Node, Outline, has_a_slot, max_extent, max_nodes, root }
+import ./tree { Length, max_length }
 
 // The spans start at 0, and each open group spans exactly its children, among them its subtotal.
 pub spec fn are_nested(nodes: [Node], spans: [Span]) -> Bool {
   spans.size == nodes.size > 0
     and spans[root].start == 0
-    and spans[root].end >= 0
+    and (every span in spans { 0 <= span.start <= span.end <= max_extent })
     and every index in 0..nodes.size { spans_its_children(nodes, spans, index) }
 }
 
@@ -18,7 +19,7 @@ pub spec fn spans_its_children(nodes: [Node], spans: [Span], index: Int) -> Bool
 }
 
 // Returns each node's span, given the room that its label takes along the axis.
-pub fn assign_spans(outline: Outline, label_sizes: [Int]) -> List<Span> {
+pub fn assign_spans(outline: Outline, label_sizes: [Length]) -> List<Span> {
   proved require label_sizes.size == outline.nodes.size and label_sizes[root] == 0
   claim are_nested(outline.nodes, result)
   claim every index, span in result { span.end - span.start >= label_sizes[index] }
@@ -33,6 +34,7 @@ pub fn assign_spans(outline: Outline, label_sizes: [Int]) -> List<Span> {
   var spans = List.filled(nodes.size, Span { start: 0, end: needs[root] })
   for index, node in nodes {
     invariant spans.size == nodes.size and spans[root].start == 0 and spans[root].end == needs[root]
+    invariant every span in spans { 0 <= span.start <= span.end <= max_extent }
     invariant every i in 0..index { spans_its_children(nodes, spans, i) }
     invariant every i in 1..nodes.size {
       nodes[i].parent >= index or spans[i].end - spans[i].start >= needs[i]
@@ -58,32 +60,57 @@ spec fn need_beneath(node: Node, needs: [Int]) -> Int {
 }
 
 // Returns the least room for each node that holds its label and whatever is beneath it.
-fn find_needs(outline: Outline, label_sizes: [Int]) -> List<Int> {
-  proved require label_sizes.size == outline.nodes.size
-  claim result.size == outline.nodes.size and every need in result { need >= 0 }
+fn find_needs(outline: Outline, label_sizes: [Length]) -> List<Int> {
+  proved require label_sizes.size == outline.nodes.size and label_sizes[root] == 0
+  claim result.size == outline.nodes.size and every need in result { 0 <= need <= max_extent }
   claim every i, node in outline.nodes {
     result[i] == max(label_sizes[i], need_beneath(node, result))
   }
 
   var needs = List.filled(outline.nodes.size, 0)
   for index, node in reverse outline.nodes {
+    invariant needs.size == outline.nodes.size
+    invariant every i, need in needs { 0 <= need <= outline.slot_counts[i] * max_length }
+
+    (first, end) = (node.first_child, node.children_end)
     beneath = if node.kind is :open {
-      needs[node.first_child..node.children_end].sum()
+      add_needs(needs[first..end], proof_only(outline.slot_counts[first..end]))
     } else {
       node.cell_size
     }
 
+    proof if index != root { has_a_slot(outline, index) }
+    prove max(label_sizes[index], beneath) <= outline.slot_counts[index] * max_length
     needs[index] = max(label_sizes[index], beneath)
   }
 
   needs
 }
 
+// No child needs more than the longest label for each of its slots, so the sum can't overflow.
+fn add_needs(needs: [Int], slot_counts: ProofOnly<List<Int>>) -> Int {
+  proved require needs.size == slot_counts.size and slot_counts.sum() <= max_nodes
+  proved require every i, need in needs { 0 <= need <= slot_counts[i] * max_length }
+  claim result == needs.sum() and 0 <= result <= slot_counts.sum() * max_length
+
+  proof needs_are_bounded(needs, slot_counts)
+  needs.sum()
+}
+
+proof fn needs_are_bounded(needs: [Int], slot_counts: [Int]) {
+  require needs.size == slot_counts.size
+  require every i, need in needs { 0 <= need <= slot_counts[i] * max_length }
+  claim 0 <= needs.sum() <= slot_counts.sum() * max_length
+
+  if needs.size > 0 { needs_are_bounded(needs[1..], slot_counts[1..]) }
+}
+
 // Cuts a parent's span into one for each child. Each gets what it needs, and the spare room is
 // shared so that every slot grows by the same amount, give or take one unit.
 fn divide(whole: Span, needs: [Int], slot_counts: [Int]) -> List<Span> {
   proved require needs.size == slot_counts.size and every need in needs { need >= 0 }
-  proved require every count in slot_counts { count > 0 }
+  proved require slot_counts.sum() <= max_nodes and every count in slot_counts { count > 0 }
+  proved require 0 <= whole.start and whole.end <= max_extent
   proved require needs.sum() <= whole.end - whole.start
     and (needs.size > 0 or whole.start == whole.end)
   claim result.size == needs.size and whole.is_tiled_by(result)
@@ -114,7 +141,7 @@ fn divide(whole: Span, needs: [Int], slot_counts: [Int]) -> List<Span> {
 
 // What the first `count` of `slot_count` slots get of the spare room. The last get the odd units.
 fn share_of(spare: Int, count: Int, slot_count: Int) -> Int {
-  proved require spare >= 0 and 0 <= count <= slot_count
+  proved require spare >= 0 and 0 < count <= slot_count
   claim 0 <= result <= spare
 
   later_count = slot_count - count

@@ -1,6 +1,6 @@
 // Keeps a label in sight while its cell scrolls away.
 import ./geometry { Span }
-import ./tree { Align }
+import ./tree { Align, Length }
 
 // A label is where its alignment puts it, unless a step toward there would hide more of it. Each
 // pair is a start and a size.
@@ -23,9 +23,12 @@ pub spec fn is_aligned(
     and (not is_late or (label.0 <= visible.0 and label_end <= visible_end))
 }
 
+spec fn is_far_from_overflow(span: Span) -> Bool { -(1 << 62) < span.start <= span.end < 1 << 62 }
+
 // Places a label in its cell, in one dimension. It moves from its usual place as little as it can
 // to be wholly visible or, if it's too large for that, to fill the part that is.
-pub fn place_label(size: Int, align: Align, cell: Span, visible: Span) -> Span {
+pub fn place_label(size: Length, align: Align, cell: Span, visible: Span) -> Span {
+  proved require is_far_from_overflow(cell) and is_far_from_overflow(visible)
   claim result.end - result.start == size
   claim if size <= visible.end - visible.start {
     visible.holds(result)

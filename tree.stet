@@ -12,11 +12,11 @@ pub type CellSize = Int where 1 <= it <= max_length
 // A heading's text, and the room that it takes when it's upright, including any padding.
 pub data Label { text: Text, width: Length, height: Length }
 
-internal fn Label.shown_width(self, is_sideways: Bool) -> Int {
+internal fn Label.shown_width(self, is_sideways: Bool) -> Length {
   if is_sideways { @height } else { @width }
 }
 
-internal fn Label.shown_height(self, is_sideways: Bool) -> Int {
+internal fn Label.shown_height(self, is_sideways: Bool) -> Length {
   if is_sideways { @width } else { @height }
 }
 
