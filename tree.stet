@@ -74,9 +74,46 @@ internal fn Heading.kind(self) -> Kind {
 
 // Collapses the group at these positions if it's open, and opens it if it's collapsed. Returns
 // false, and changes nothing, if there's no group there.
-pub fn Tree.toggle(edit self, positions: [Size]) -> Bool { toggle_among(edit @headings, positions) }
+pub fn Tree.toggle(edit self, positions: [Size]) -> Bool {
+  claim result == has_group_at(old @headings, positions)
+  claim self == Tree { ..old self, headings: @headings }
+  claim if result { is_toggled(@headings, old @headings, positions) } else { self == old self }
+
+  toggle_among(edit @headings, positions)
+}
+
+pub spec fn has_group_at(headings: [Heading], positions: [Size]) -> Bool {
+  position = positions.first() else return false
+  heading = headings.get(position) else return false
+  if positions.size == 1 {
+    heading.children.size > 0
+  } else {
+    has_group_at(heading.children, positions[1..])
+  }
+}
+
+// The two differ in whether the group at these positions is collapsed, and in nothing else.
+pub spec fn is_toggled(after: [Heading], before: [Heading], positions: [Size]) -> Bool {
+  position = positions.first() else return false
+  if not (position < before.size == after.size) { return false }
+  (now, was) = (after[position], before[position])
+  after == before.with_item_at(position, now)
+    and if positions.size == 1 {
+      now == Heading { ..was, is_collapsed: not was.is_collapsed }
+    } else {
+      now == Heading { ..was, children: now.children }
+        and is_toggled(now.children, was.children, positions[1..])
+    }
+}
 
 fn toggle_among(edit headings: List<Heading>, positions: [Size]) -> Bool {
+  claim result == has_group_at(old headings, positions)
+  claim if result {
+    is_toggled(headings, old headings, positions)
+  } else {
+    headings == old headings
+  }
+
   [position, ..] = positions else return false
   edit heading = headings.get(position) else return false
   if positions.size > 1 { return toggle_among(edit heading.children, positions[1..]) }
