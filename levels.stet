@@ -14,17 +14,16 @@ pub fn Levels.new(outline: Outline, label_sizes: [Length]) -> Levels {
   claim every i, node in outline.nodes { result.has_room(node, label_sizes[i]) }
 
   nodes = outline.nodes
-  var deepest = 0
-  for node in nodes { deepest = max(deepest, node.level) }
-
-  var thickest = List.filled(deepest + 1, 0)
+  var thickest: List<Int> = [0]
   for index, node in nodes {
-    invariant thickest[0] == 0 and every size in thickest { 0 <= size <= max_length }
+    invariant 0 < thickest.size <= nodes.size and thickest[0] == 0
+    invariant every size in thickest { 0 <= size <= max_length }
     invariant every i in 0..index {
-      nodes[i].kind is not :open
-        or (nodes[i].level < thickest.size and thickest[nodes[i].level] >= label_sizes[i])
+      nodes[i].level < thickest.size
+        and (nodes[i].kind is not :open or thickest[nodes[i].level] >= label_sizes[i])
     }
 
+    thickest.grow_to(node.level + 1, 0)
     if node.kind is :open {
       thickest[node.level] = max(thickest[node.level], label_sizes[index])
     }
@@ -41,7 +40,7 @@ pub fn Levels.new(outline: Outline, label_sizes: [Length]) -> Levels {
   // The other headings all reach the last level, so that one makes whatever room they still need.
   var end = edges[thickest.size]
   for index, node in nodes {
-    invariant end <= max_extent and (deepest > 0 or end == 0)
+    invariant end <= max_extent and (thickest.size > 1 or end == 0)
     invariant every i in 0..index {
       nodes[i].level < thickest.size and end >= edges[nodes[i].level] + label_sizes[i]
     }

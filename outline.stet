@@ -120,9 +120,9 @@ pub fn Outline.new(tree: Tree) -> Outline {
   claim result.tree == tree
 
   (nodes, entries) = list_visible(tree)
-  slot_counts = add_up(nodes, nodes.map(node => Int(node.kind is not :open)))
-  body_sizes =
-    add_up(nodes, nodes.map(node => if node.kind is :open { 0 } else { Int(node.cell_size) }))
+  cell_sizes = nodes.map(node => if node.kind is :open { 0 } else { Int(node.cell_size) })
+  slot_counts = add_up(nodes, cell_sizes.map(size => Int(size > 0)))
+  body_sizes = add_up(nodes, cell_sizes)
   first_slots = number_slots(nodes, slot_counts)
   Outline { nodes, first_slots, slot_counts, body_sizes, tree: proof_only(tree), entries }
 }
