@@ -107,6 +107,8 @@ test "turning only ever shrinks a table, and spares each label that fits upright
       cell => cell.area.width < cell.label_area.height <= columns.turn_up_to
     )
     expect layout.height() - layout.header_height() == upright.height() - upright.header_height()
+    upright_rows = upright.view(whole_window(upright)).rows
+    expect view.rows.map(row => row.whole.size()) == upright_rows.map(row => row.whole.size())
 
     saving = upright.width() * upright.height() - layout.width() * layout.height()
     expect saving >= 0
