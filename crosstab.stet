@@ -46,8 +46,13 @@ pub fn lay_out(rows: Tree, columns: Tree) -> Layout {
   // The rows go first, because what they gain doesn't depend on the columns.
   row_axis.turn_headings(column_axis)
   column_axis.turn_headings(row_axis)
-  proof tree_is_laid_out(row_axis)
-  proof tree_is_laid_out(column_axis)
+
+  // An axis lays out its tree whichever headings are turned.
+  proof {
+    tree_is_laid_out(row_axis)
+    tree_is_laid_out(column_axis)
+  }
+
   Layout { rows: row_axis, columns: column_axis }
 }
 

@@ -129,14 +129,6 @@ pub proof fn parts_have_own_positions(
   claim have_own_positions(parts)
 
   children_are_parts(positions, texts, headings, subtotal)
-  spec first = Int(subtotal is some(sum) and sum.side is :before)
-  prove every i, part in parts {
-    if first <= i < first + headings.size {
-      part.positions.size == positions.size + 1 and part.positions[positions.size] == i - first
-    } else {
-      part.positions.size == positions.size
-    }
-  }
 }
 
 proof fn each_heading_has_an_entry(

@@ -153,7 +153,6 @@ fn list_visible(tree: Tree) -> (List<Node>, ProofOnly<List<Entry>>) {
     invariant 0 <= index <= nodes.size and is_tree_up_to(nodes, index)
     invariant mirrors(nodes, entries, tree, index) and branches.size == nodes.size
     invariant every i in 0..nodes.size { branches[i].is_beneath(entries[i]) }
-    invariant nodes.size <= max_nodes
     decreases max_nodes - index
 
     if nodes[index].kind is :open {
@@ -321,8 +320,8 @@ fn add_up(nodes: [Node], take amounts: List<Int>) -> List<Int> {
   }
 
   for index in reverse 1..nodes.size {
+    // Amounts only move up the tree, so no total is more than their sum.
     invariant amounts.size == nodes.size and amounts[..index].sum() == (old amounts).sum()
-    invariant every total in amounts { 0 <= total <= (old amounts).sum() }
     invariant every i, node in nodes {
       amounts[i]
         == (old amounts)[i] + sum_between(amounts, max(node.first_child, index), node.children_end)

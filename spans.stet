@@ -69,7 +69,6 @@ fn find_needs(outline: Outline, label_sizes: [Length]) -> List<Int> {
 
   var needs = List.filled(outline.nodes.size, 0)
   for index, node in reverse outline.nodes {
-    invariant needs.size == outline.nodes.size
     invariant every i, need in needs { 0 <= need <= outline.slot_counts[i] * max_length }
 
     (first, end) = (node.first_child, node.children_end)
@@ -80,7 +79,6 @@ fn find_needs(outline: Outline, label_sizes: [Length]) -> List<Int> {
     }
 
     proof if index != root { has_a_slot(outline, index) }
-    prove max(label_sizes[index], beneath) <= outline.slot_counts[index] * max_length
     needs[index] = max(label_sizes[index], beneath)
   }
 

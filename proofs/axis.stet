@@ -4,7 +4,6 @@ part of axis
 pub proof fn tree_is_laid_out(axis: Axis) {
   claim axis.lays_out(axis.tree())
 
-  entry_leads_back(axis.outline, root)
   node_spans_its_parts(axis, root)
   descendants_have_nodes(axis.outline, root)
   prove every entry in visible_in(axis.tree()) { axis.spans_its_parts(entry) } by {
@@ -19,7 +18,6 @@ proof fn node_spans_its_parts(axis: Axis, index: Int) {
   claim axis.spans_its_parts(entry)
 
   spec node = axis.outline.nodes[index]
-  entry_leads_back(axis.outline, index)
   prove every at, part in entry.parts { axis.outline.index_of(part) == node.first_child + at } by {
     entry_leads_back(axis.outline, node.first_child + at)
   }
@@ -80,22 +78,7 @@ proof fn ancestor_holds(axis: Axis, a: Int, b: Int) {
   claim entries[a].positions.is_prefix_of(entries[b].positions)
   claim entries[a].texts.is_prefix_of(entries[b].texts)
 
-  if a != b {
-    ancestor_holds(axis, a, axis.outline.nodes[b].parent)
-    parent_holds(axis, b)
-  }
-}
-
-proof fn parent_holds(axis: Axis, index: Int) {
-  require root < index < axis.outline.nodes.size
-
-  spec spans = axis.placement.spans
-  spec parent = axis.outline.nodes[index].parent
-  claim spans[parent].holds(spans[index])
-
-  spec node = axis.outline.nodes[parent]
-  spec children = spans[node.first_child..node.children_end]
-  prove spans[parent].is_tiled_by(children) and children[index - node.first_child] == spans[index]
+  if a != b { ancestor_holds(axis, a, axis.outline.nodes[b].parent) }
 }
 
 // Two nodes overlap only if one is above the other.
@@ -110,13 +93,11 @@ proof fn cousins_are_apart(axis: Axis, a: Int, b: Int) {
   spec nodes = axis.outline.nodes
   if b != root and not is_above(axis.outline, nodes[b].parent, a) {
     cousins_are_apart(axis, a, nodes[b].parent)
-    parent_holds(axis, b)
     return
   }
 
   if a != root and not is_above(axis.outline, nodes[a].parent, b) {
     cousins_are_apart(axis, nodes[a].parent, b)
-    parent_holds(axis, a)
     return
   }
 
@@ -131,11 +112,5 @@ proof fn siblings_are_in_order(axis: Axis, a: Int, b: Int) {
   spec spans = axis.placement.spans
   claim spans[a].end <= spans[b].start
 
-  spec parent = axis.outline.nodes[b].parent
-  spec node = axis.outline.nodes[parent]
-  spec children = spans[node.first_child..node.children_end]
-  prove spans[parent].is_tiled_by(children)
-  prove children[b - node.first_child] == spans[b]
-    and children[b - 1 - node.first_child] == spans[b - 1]
   if a < b - 1 { siblings_are_in_order(axis, a, b - 1) }
 }

@@ -25,7 +25,6 @@ proof fn descendant_is_visible(outline: Outline, index: Int, entry: Entry) {
   claim visible_in(outline.tree).has(entry)
 
   if index != root {
-    node_is_a_part(outline, index)
     descendant_is_visible(outline, outline.nodes[index].parent, entry)
   }
 }
@@ -53,9 +52,6 @@ pub proof fn paths_differ(outline: Outline, a: Int, b: Int) {
 
   if a != root and b != root {
     paths_differ(outline, outline.nodes[a].parent, outline.nodes[b].parent)
-    node_is_a_part(outline, a)
-    node_is_a_part(outline, b)
-    unfold have_own_positions(outline.entries[outline.nodes[a].parent].parts)
   }
 }
 
@@ -115,7 +111,6 @@ proof fn slots_of_parts_are_counted(outline: Outline, index: Int, count: Int) {
   if count > 0 {
     slots_of_parts_are_counted(outline, index, count - 1)
     slots_are_counted(outline, first + count - 1)
-    slots_follow(outline.entries[index], count - 1)
   }
 }
 
@@ -151,7 +146,6 @@ pub proof fn slots_are_numbered(outline: Outline, index: Int) {
   if index != root {
     spec parent = outline.nodes[index].parent
     spec at = index - outline.nodes[parent].first_child
-    node_is_a_part(outline, index)
     slots_are_numbered(outline, parent)
     first_slot_follows_siblings(outline, index)
     slots_of_parts_are_counted(outline, parent, at)
