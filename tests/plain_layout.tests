@@ -201,7 +201,7 @@ fn Header.view(
   (cells, slots.filter(slot => slot.span.start < slot.span.end))
 }
 
-test "every view is exactly the one that a plain layout gives" (seed: u32) {
+fn check_tables(seed: u32) {
   var rng = random.new(seed)
   for _ in 0..3 {
     (row_tree, column_tree) = (random_tree(edit rng), random_tree(edit rng))
@@ -234,4 +234,11 @@ test "every view is exactly the one that a plain layout gives" (seed: u32) {
       }
     }
   }
+}
+
+test "every view is exactly the one that a plain layout gives" (seed: u32) { check_tables(seed) }
+
+test "upright wins a tie with turning all the levels together" {
+  // That tie seldom changes where the search ends. With this seed, it does.
+  check_tables(196_707)
 }
