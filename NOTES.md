@@ -19,10 +19,11 @@ SPEC.md is a short brief, so these were decided without the owner.
 - A tree without headings has no slots, apart from its total. For a table with one plain column, pass just a total.
 - A header has only the levels that are visible, so it gets thinner as groups collapse.
 - A stretched heading that needs more room than its levels have thickens the last level.
-- A long parent's spare room is shared equally among the slots beneath it. Later slots get the odd units.
+- A long parent's spare room is shared equally among the slots beneath it. The last slots get the odd units, however they're grouped.
 - A label that's too large for the visible part of its cell fills that part, and slides out with the cell.
-- Turning is chosen a level at a time, for the rows and then for the columns. It tries all levels together and then each one the other way, so it may miss a better mix. Upright wins a tie.
+- Turning is chosen a level at a time, for the rows and then for the columns. It tries all levels together and then each one the other way, starting beside the body, so it may miss a better mix. Upright wins a tie.
 - A label is turned only if it's wider than it's high, and has some height. Turning never changes a row's height.
 - A cell that has no area, as in a level whose labels all measure 0, is left out of a view.
 - A window may be scrolled past either end, which leaves that part blank. If it's smaller than a header, it clips the header and shows no body.
 - A label's width and height, and a cell size, are at most 2^32 - 1. A cell size is at least 1.
+- A centered label with an odd unit of room to spare has that unit after it.

@@ -68,15 +68,27 @@ To collapse or open a group on a click, find the cell where `cell.area.has(x, y)
 A narrow heading turns sideways if that reduces the table's area. In a table with many rows that nearly always pays, however tall the header gets, so set `turn_up_to` to what your window can spare, or to 0 to turn nothing. [NOTES.md](NOTES.md) has the details.
 
 ## What's proved
-These hold for every pair of trees and every window, in each call that returns.
+These hold for every pair of trees and every window. The claims are on `lay_out`, `Layout.view` and `View.body` in [crosstab.stet](crosstab.stet), and on `Tree.toggle`. They compare the code with [entries.stet](entries.stet), which says which of a tree's headings and subtotals are visible, in what order, and with what paths.
 - Each point of a header that the window shows is in exactly one heading cell, and no heading cell reaches outside its header.
-- Each point of the body that the window shows is in exactly one row, one column and one body cell, and that cell is where its row and its column cross.
-- In the layout, a parent's children and subtotal follow each other from its start to its end, without a gap or an overlap, and no row or column is smaller than its cell size.
-- A label is inside its whole cell, and inside the visible part whenever it fits there.
-- A label is sideways only if its cell is too narrow for it upright, and a table with any sideways label has a smaller area than it would with none.
+- Each visible heading of your trees has a place. An open group spans exactly its children and its subtotal, which are in order and directly beneath it. Any other heading stretches to the body.
+- Each heading cell in a view is one of those headings, with its path and its text. It's in that heading's place, shifted by the scroll position and clipped to the header.
+- Each point of the body that the window shows is in exactly one row, one column and one body cell. That cell is where its row and its column cross, both clipped and whole.
+- The table has a row or a column for each visible leaf, collapsed group and subtotal. Each one in a view has the path that your tree has at its index, and is no smaller than its cell size.
+- A heading cell is beside a row, or above a column, exactly if it's on that row's or column's path.
+- A `label_area` has the size that you measured, turned if it's sideways. It's inside its whole cell, and inside the visible part whenever it fits there. It's where `align_x` and `align_y` put it, unless a step toward there would hide more of it.
+- A label is sideways only if its cell is too narrow for it upright, and it's no wider than `turn_up_to`. A table with any sideways label has a smaller area than it would with none.
+- `toggle` changes just the group that you name, and returns false, with nothing changed, exactly if there's no group there.
+- Every call ends, and no index, sum or division in the package can panic.
+
+## Where the proofs stop
+- `lay_out` panics if a tree shows a billion headings and subtotals or more. That's checked on every call, and no test is large enough to reach it.
+- A call can still run out of memory or stack. `view` and `toggle` recurse as deep as your tree.
+- If you build a `Span`, a `Rect` or a `Slot` yourself, its sizes and edges have to fit in an Int. `Span.size`, `Rect.of`, `x_span`, `y_span` and `Slot` check that as they run, unless your code proves it.
 
 ## What's only tested
-- Reading the trees: which headings and subtotals are visible, and their order, labels, cell sizes, paths and indexes. Random tables are compared with a plain walk over their trees.
-- That a view's cells are those of the layout, shifted by the scroll position. Random windows are compared with the whole table, point by point.
-- That an axis is no longer than it needs to be, how spare room is shared, alignment, which headings are worth turning, and `toggle`.
-- That every call ends, and that none panics. Indexes and sums are checked as the code runs. The tests include the largest labels and windows, a million rows, and a tree 3,000 levels deep.
+Random tables and windows are compared, field by field, with [a slow, plain layout](tests/plain_layout.tests). That and the examples cover:
+- That an axis is no longer, and a header no thicker, than it needs to be, and how spare room is shared.
+- Which headings are worth turning, the order of that search and its ties, and that turning changes no row's height.
+- The order of the cells and slots in a view's lists, and that `width()` and `height()` are those of the whole table.
+
+A script lays out and views a million rows, and a tree 3,000 levels deep.
