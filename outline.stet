@@ -364,11 +364,12 @@ pub fn Outline.path(self, index: Size) -> HeadingPath {
 
   var path = HeadingPath { positions: [], texts: [], kind: @nodes[index].kind }
   var at = if path.kind is :subtotal { @nodes[index].parent } else { index }
-  while at != root {
+  depth = @nodes[at].level
+  for step in 0..depth {
     invariant at < @nodes.size and @nodes[at].kind is not :subtotal
+    invariant @nodes[at].level == depth - step
     invariant @entries[index].positions == @entries[at].positions + path.positions.reversed()
     invariant @entries[index].texts == @entries[at].texts + path.texts.reversed()
-    decreases at
 
     path.positions.push(@nodes[at].position)
     path.texts.push(@nodes[at].label.text)
