@@ -99,3 +99,12 @@ test "the rows turn first, which can make it worth turning the columns" {
   expect sideways(lay_out(Tree { ..rows, turn_up_to: 0 }, flat(["Yes"], 1))).is_empty()
   expect sideways(lay_out(rows, flat(["Yes"], 1))) == ["East", "Yes"]
 }
+
+test "a long label stays upright beside a short one, if their parent has room for both" {
+  // An equal share of the parent's 25 units is too little for the long one.
+  satisfaction = group("Satisfaction with service", ["Not satisfied at all", "OK"])
+  headings = [satisfaction, group("Age", ["Young", "Older"])]
+  layout = lay_out(plain_rows(99), Tree { headings, cell_size: 1, turn_up_to: 20 })
+  expect sideways(layout) == ["Young", "Older"]
+  expect size(layout) == (29, 105)
+}
