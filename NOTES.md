@@ -12,7 +12,8 @@ SPEC.md is a short brief, so these were decided without the owner.
 3. Every body cell has one row path and one column path, and they're those of the headings beside it and above it.
 4. A partly scrolled heading keeps its label in the visible part whenever it fits there.
 5. No label is too big for its cell, and no body cell is smaller than I asked for.
-6. Headings are turned sideways only if that makes the table smaller, and never one that fits upright.
+6. Headings are turned sideways only if that makes the table smaller, and never one that fits its cell upright.
+7. No heading is sideways if, by being upright, it alone would make the table shorter and no wider.
 
 ## Other rules
 - A heading without children ignores `subtotal` and `is_collapsed`. An open group ignores its `cell_size`.
@@ -22,6 +23,7 @@ SPEC.md is a short brief, so these were decided without the owner.
 - A long parent's spare room is shared equally among the slots beneath it. The last slots get the odd units, however they're grouped.
 - A label that's too large for the visible part of its cell fills that part, and slides out with the cell.
 - Turning is chosen a level at a time, for the rows and then for the columns. It tries all levels together and then each one the other way, starting beside the body, so it may miss a better mix. Upright wins a tie.
+- After that, the longest sideways column labels take the width that they need to be upright from a long parent's spare room, but only if that lowers the header.
 - A label is turned only if it's wider than it's high, and has some height. Turning never changes a row's height.
 - A cell that has no area, as in a level whose labels all measure 0, is left out of a view.
 - A window may be scrolled past either end, which leaves that part blank. If it's smaller than a header, it clips the header and shows no body.

@@ -89,6 +89,7 @@ These hold for every pair of trees and every window. The claims are on `lay_out`
 Random tables and windows are compared, field by field, with [a slow, plain layout](tests/plain_layout.tests). That and the examples cover:
 - That an axis is no longer, and a header no thicker, than it needs to be, and how spare room is shared.
 - Which headings are worth turning, the order of that search and its ties, and that turning changes no row's height.
+- That no sideways heading makes the table taller without making it narrower.
 - The order of the cells and slots in a view's lists, and that `width()` and `height()` are those of the whole table.
 
 A script lays out and views a million rows, and a tree 3,000 levels deep.

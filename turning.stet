@@ -1,7 +1,9 @@
 // Decides which headings to turn sideways.
 //
 // Turning is decided for a level at a time, since one turned label thickens the level for them all.
+// Then the longest column labels are set upright again where there's room.
 import ./geometry { Direction }
+import ./lowering { lower_header }
 import ./outline { Outline, max_extent }
 import ./placement { Placement, can_all_turn }
 import ./tree { Label }
@@ -63,6 +65,7 @@ pub fn find_smaller(
     if saving > 0 or (saving == 0 and was_turned) { (best, turned) = (trial, changed) }
   }
 
+  if direction is :columns { best = lower_header(outline, best) }
   if table_area(best, other) < upright_area { best } else { none }
 }
 

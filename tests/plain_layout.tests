@@ -93,10 +93,18 @@ fn Header.area_with(self, other: Header) -> Int {
 
 // Lays out a tree whose narrow headings may turn in these levels.
 fn Header.new(tree: Tree, is_rows: Bool, levels: [Int]) -> Header {
+  chosen = depth_first(shown_in(tree))
+    .filter(shown => levels.has(level_of(shown)) and is_candidate(shown, tree, is_rows))
+  place(tree, is_rows, chosen)
+}
+
+// Lays out a tree in which the chosen headings may turn.
+fn place(tree: Tree, is_rows: Bool, chosen: [Shown]) -> Header {
   top = shown_in(tree)
   all = depth_first(top)
+  texts = Set.of(chosen.map(shown => shown.label.text))
   widths: Sizes = Map.of(all, shown => {
-    may_turn = levels.has(level_of(shown)) and is_candidate(shown, tree, is_rows)
+    may_turn = texts.has(shown.label.text)
     (shown.label.text, Int(if may_turn { shown.label.height } else { shown.label.width }))
   })
 
@@ -126,6 +134,38 @@ fn turn(tree: Tree, is_rows: Bool, other: Header) -> Header {
   }
 
   Header(tree, is_rows, better(tree, is_rows, other, [], best))
+}
+
+// The open groups of a level are one tier, and all the other headings are another.
+fn tier_of(shown: Shown) -> Int {
+  if shown.path.kind is :open { level_of(shown) } else { 0 }
+}
+
+fn Header.reach_of(self, shown: Shown) -> Int {
+  @across[shown.label.text].start + shown.label.width
+}
+
+// Goes through the column header's tiers, for as long as that lowers it. In each, it sets upright
+// as many of the furthest-reaching labels as there's room for, and keeps that if it's then lower.
+fn lower(tree: Tree, take header: Header) -> Header {
+  all = depth_first(shown_in(tree)).sorted_by(shown => level_of(shown))
+  tiers = Set.of(all.filter(shown => header.sideways.has(shown.label.text)).map(tier_of))
+  loop {
+    thickness = header.thickness()
+    for tier in tiers {
+      sideways = all.filter(shown => header.sideways.has(shown.label.text))
+      limits = sideways.filter(shown => tier_of(shown) == tier).map(shown => header.reach_of(shown))
+      for limit in limits.sorted() {
+        rest = sideways.filter(shown => tier_of(shown) != tier or header.reach_of(shown) < limit)
+        trial = place(tree, false, rest)
+        if trial.length() > header.length() { continue }
+        if trial.thickness() < header.thickness() { header = trial }
+        break
+      }
+    }
+
+    if header.thickness() == thickness { return header }
+  }
 }
 
 // Returns the levels that make the smaller table or, in a tie, the fewer.
@@ -206,7 +246,7 @@ fn check_tables(seed: u32) {
   for _ in 0..3 {
     (row_tree, column_tree) = (random_tree(edit rng), random_tree(edit rng))
     rows = turn(row_tree, true, Header(column_tree, false, []))
-    columns = turn(column_tree, false, rows)
+    columns = lower(column_tree, turn(column_tree, false, rows))
     (left, top) = (rows.thickness(), columns.thickness())
 
     layout = lay_out(row_tree, column_tree)
