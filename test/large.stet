@@ -1,5 +1,5 @@
-// Lays out and scrolls a table with a million rows, and one that's thousands of levels deep. It
-// prints how long each took.
+// Lays out and scrolls a table with a million rows, and ones that are thousands and millions of
+// levels deep. It prints how long each took.
 import crosstab { Heading, Label, Subtotal, Tree, Window }
 
 fn label(text: Str) -> Label { Label { text, width: 8 * text.size, height: 16 } }
@@ -74,7 +74,25 @@ fn deep_rows() {
   Console.print("{depth} levels: {Clock.monotonic() - start}")
 }
 
+// This is deeper than any stack would hold, if a call were made for each level.
+fn deepest_rows() {
+  depth = 2_000_000
+  var rows = Tree { headings: [Heading { label: label("Leaf") }], cell_size: 20, turn_up_to: 0 }
+  for _ in 1..depth {
+    children = replace(edit rows.headings, [])
+    rows.headings.push(Heading { label: label("Group"), children })
+  }
+
+  start = Clock.monotonic()
+  check(rows.toggle(List.filled(depth - 1, 0)), "toggle")
+  layout = crosstab.lay_out(rows, Tree { headings: headings(3, 1), cell_size: 90 })
+  path = layout.view(Window { width: 1920, height: 1080 }).rows[0].path
+  check(path.kind is :collapsed and path.positions.size == depth - 1, "path")
+  Console.print("{depth} levels: {Clock.monotonic() - start}")
+}
+
 fn main() {
   million_rows()
   deep_rows()
+  deepest_rows()
 }
