@@ -10,6 +10,7 @@ must terminate
 import ./axis { Axis, Frame, slot_lines_up, tree_is_laid_out }
 import ./entries { slots_in }
 import ./geometry
+import ./outline { too_many_headings }
 import ./tree
 
 pub type Length = tree.Length
@@ -33,6 +34,7 @@ pub type Layout { rows: Axis, columns: Axis }
   claim @rows.direction is :rows and @columns.direction is :columns
 
 pub fn lay_out(rows: Tree, columns: Tree) -> Layout {
+  claim never panics except [too_many_headings]
   claim result.rows.lays_out(rows) and result.columns.lays_out(columns)
 
   // The table is the one with every heading upright, or else it's smaller than that one.
@@ -95,6 +97,8 @@ pub data View {
 
 // Its time depends on how much the window shows, and hardly on the size of the table.
 pub fn Layout.view(self, window: Window) -> View {
+  claim never panics  // Not even by running out of stack.
+
   // How far the window has moved the rows and the columns from where they are on their axes.
   spec shift_y = @header_height() - window.scroll_y
   spec shift_x = @header_width() - window.scroll_x
@@ -213,6 +217,7 @@ pub data BodyCell {
 
 // Returns the visible body cells, row by row.
 pub fn View.body(self) -> List<BodyCell> {
+  claim never panics
   claim every x: Int, y: Int {
     result.count(cell => cell.area.covers(x, y))
       == @rows.count(row => row.span.has(y)) * @columns.count(column => column.span.has(x))

@@ -14,6 +14,8 @@ pub const root = 0
 // would take hundreds of gigabytes.
 pub const max_nodes = 1_000_000_000
 
+pub fn too_many_headings() -> never { panic("a tree has to show fewer than a billion headings") }
+
 // No axis is longer or thicker than this.
 pub const max_extent = max_nodes * max_length
 
@@ -162,7 +164,7 @@ fn list_visible(tree: Tree) -> (List<Node>, ProofOnly<List<Entry>>) {
       proof parts_have_own_positions(group.positions, group.texts, branch.headings, branch.subtotal)
       adopt(edit nodes, edit entries, index, children, proof_only(tree))
       branches.append(branches_of(branch, group))
-      if nodes.size > max_nodes { panic("a tree has to show fewer than a billion headings") }
+      if nodes.size > max_nodes { too_many_headings() }
     }
 
     index += 1
