@@ -78,11 +78,12 @@ These hold for every pair of trees and every window. The claims are on `lay_out`
 - A `label_area` has the size that you measured, turned if it's sideways. It's inside its whole cell, and inside the visible part whenever it fits there. It's where `align_x` and `align_y` put it, unless a step toward there would hide more of it.
 - A label is sideways only if its cell is too narrow for it upright, and it's no wider than `turn_up_to`. A table with any sideways label has a smaller area than it would with none.
 - `toggle` changes just the group that you name, and returns false, with nothing changed, exactly if there's no group there.
-- Every call ends, and no index, sum or division in the package can panic.
+- Every call ends, and no index, sum or division in the package can panic. `lay_out`, `view` and `body` can't run out of stack, however deep your tree is.
 
 ## Where the proofs stop
 - `lay_out` panics if a tree shows a billion headings and subtotals or more. That's checked on every call, and no test is large enough to reach it.
-- A call can still run out of memory or stack. `view` and `toggle` recurse as deep as your tree.
+- A call can still run out of memory.
+- `toggle` calls itself for each position. That it doesn't run out of stack is only tested, in a native build.
 - If you build a `Span`, a `Rect` or a `Slot` yourself, its sizes and edges have to fit in an Int. `Span.size`, `Rect.of`, `x_span`, `y_span` and `Slot` check that as they run, unless your code proves it.
 
 ## What's only tested
@@ -92,4 +93,4 @@ Random tables and windows are compared, field by field, with [a slow, plain layo
 - That no sideways heading makes the table taller without making it narrower.
 - The order of the cells and slots in a view's lists, and that `width()` and `height()` are those of the whole table.
 
-A script lays out and views a million rows, and a tree 3,000 levels deep.
+A script lays out and views a million rows, and trees that are 3,000 and two million levels deep.

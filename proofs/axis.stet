@@ -114,3 +114,12 @@ proof fn siblings_are_in_order(axis: Axis, a: Int, b: Int) {
 
   if a < b - 1 { siblings_are_in_order(axis, a, b - 1) }
 }
+
+proof fn has_length(axis: Axis, index: Int) {
+  require root < index < axis.outline.nodes.size
+  decreases axis.outline.nodes.size - index
+  claim axis.placement.spans[index].start < axis.placement.spans[index].end
+
+  spec node = axis.outline.nodes[index]
+  if node.kind is :open { has_length(axis, node.first_child) }
+}
