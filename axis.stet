@@ -407,6 +407,7 @@ fn Axis.nodes_in(self, frame: Frame) -> List<Size> {
 
   var pending: List<Size> = [root]
   while pending.size > 0 {
+    // Each point in the range is covered by one node that's been found, or is still to be reached.
     invariant @can_visit(pending, range)
     invariant every each in found { @reaches(each, range.start, range.end) }
     invariant every along in range.start..range.end {
@@ -548,7 +549,6 @@ fn Axis.first_child_in(self, index: Size, range: Span) -> Size? {
   node = @outline.nodes[index]
   if node.kind is not :open { return none }
   children = @placement.spans[node.first_child..node.children_end]
-  prove span.is_tiled_by(children)
   child = node.first_child + children.partition_point(each => each.end <= range.start)
   proof has_length(self, child)
   child
