@@ -29,6 +29,9 @@ pub spec fn Span.is_tiled_by(self, parts: [Span]) -> Bool {
 
 // The part that's also in `other`, which may be empty.
 pub fn Span.clip(self, other: Span) -> Span {
+  claim every position: Int { result.has(position) == (@has(position) and other.has(position)) }
+  claim result.start <= result.end
+
   Span { start: max(@start, other.start), end: min(@end, other.end) }
 }
 
