@@ -27,12 +27,16 @@ pub spec fn Span.is_tiled_by(self, parts: [Span]) -> Bool {
     and every part in parts { @start <= part.start <= part.end <= @end }
 }
 
-// The part that's also in `other`, which may be empty.
+// The part that's also in `other`, which has size 0 if they don't meet.
 pub fn Span.clip(self, other: Span) -> Span {
-  claim every position: Int { result.has(position) == (@has(position) and other.has(position)) }
+  claim every position: Int {
+    result.has(position) == (@has(position) and other.has(position))
+  }
+
   claim result.start <= result.end
 
-  Span { start: max(@start, other.start), end: min(@end, other.end) }
+  start = max(@start, other.start)
+  Span { start, end: max(start, min(@end, other.end)) }
 }
 
 pub data Rect { x: Int, y: Int, width: Int, height: Int }
