@@ -72,7 +72,7 @@ These hold for every pair of trees and every window. The claims are on `lay_out`
 - Each point of a header that the window shows is in exactly one heading cell, and no heading cell reaches outside its header.
 - Each visible heading of your trees has a place. An open group spans exactly its children and its subtotal, which are in order and directly beneath it. Any other heading stretches to the body.
 - Each heading cell in a view is one of those headings, with its path and its text. It's in that heading's place, shifted by the scroll position and clipped to the header.
-- Each point of the body that the window shows is in exactly one row, one column and one body cell. That cell is where its row and its column cross, both clipped and whole.
+- Each point of the body that the window shows is in exactly one row, one column and one body cell. That cell is where its row and its column cross, both clipped and whole. The body runs from the headers to `width()` and `height()`.
 - The table has a row or a column for each visible leaf, collapsed group and subtotal. Each one in a view has the path that your tree has at its index, and is no smaller than its cell size.
 - A heading cell is beside a row, or above a column, exactly if it's on that row's or column's path.
 - A `label_area` has the size that you measured, turned if it's sideways. It's inside its whole cell, and inside the visible part whenever it fits there. It's where `align_x` and `align_y` put it, unless a step toward there would hide more of it.
@@ -91,6 +91,6 @@ Random tables and windows are compared, field by field, with [a slow, plain layo
 - That an axis is no longer, and a header no thicker, than it needs to be, and how spare room is shared.
 - Which headings are worth turning, the order of that search and its ties, and that turning changes no row's height.
 - That no sideways heading makes the table taller without making it narrower.
-- The order of the cells and slots in a view's lists, and that `width()` and `height()` are those of the whole table.
+- The order of the cells and slots in a view's lists.
 
 A script lays out and views a million rows, and trees that are 3,000 and two million levels deep.

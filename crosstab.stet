@@ -198,13 +198,11 @@ pub fn Layout.view(self, window: Window) -> View {
 // Whether y is in the window, below the column header, and not scrolled past either end of the
 // rows.
 pub spec fn Layout.shows_rows_at(self, window: Window, y: Int) -> Bool {
-  @header_height() <= y < window.height
-    and @header_height() <= y + window.scroll_y < @header_height() + @rows.length()
+  @header_height() <= y < window.height and @header_height() <= y + window.scroll_y < @height()
 }
 
 pub spec fn Layout.shows_columns_at(self, window: Window, x: Int) -> Bool {
-  @header_width() <= x < window.width
-    and @header_width() <= x + window.scroll_x < @header_width() + @columns.length()
+  @header_width() <= x < window.width and @header_width() <= x + window.scroll_x < @width()
 }
 
 // It borrows its row and its column from the View.
