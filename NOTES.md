@@ -3,6 +3,7 @@
 ## Open questions
 SPEC.md is a short brief, so these were decided without the owner.
 - **What is a narrow heading, and what saves room?** A column heading is narrow if its label is over twice as wide as its body cells together. A row heading is narrow if its body cells are together as tall as its label is wide. Room is the area of the whole table, so collapsing rows can set the column headings upright again.
+- **Should a level's labels turn one by one?** They turn together, which keeps a level even but can miss a smaller table. Over 10 rows, twenty labels of width 5 and one of width 100 stay upright at 201 by 11, where turning just the short ones would give 121 by 15. A label also stays sideways with its level if setting it upright would leave the table the same size.
 - **Does a collapsed group show its subtotal?** Not as a second slot. The group takes one slot, whose path says that it's collapsed, and the caller puts the group's total there.
 - **Do the headers scroll away?** No. They stay at the top and the left of the window, and take their room from it.
 

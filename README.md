@@ -47,6 +47,8 @@ fn main() {
 ```
 Call `lay_out` when the headings change, and `view` on every scroll. A million rows take about a second to lay out, and a full-screen view of them takes about 0.1 ms.
 
+Very deep trees cost more. `lay_out` goes over the whole tree for each level that has a narrow heading, so 10,000 such levels take several seconds, unless `turn_up_to` is 0. Each cell in a view has its own copy of its path, so a window that shows all 10,000 levels takes gigabytes.
+
 | You pass | With |
 |-|-|
 | `Tree` | `headings`, and `cell_size`, which is the least width of a column or height of a row. Optionally a grand `total`, `align_x` and `align_y` (`:start`, `:center` or `:end`), and `turn_up_to`, the widest label that may turn sideways. |
@@ -65,7 +67,7 @@ Call `lay_out` when the headings change, and `view` on every scroll. A million r
 
 To collapse or open a group on a click, find the cell where `cell.area.has(x, y)`. If its kind is `:open` or `:collapsed`, call `tree.toggle(cell.path.positions)` and lay the table out again.
 
-A narrow heading turns sideways if that reduces the table's area. In a table with many rows that nearly always pays, however tall the header gets, so set `turn_up_to` to what your window can spare, or to 0 to turn nothing. [NOTES.md](NOTES.md) has the details.
+A level's narrow headings turn sideways together, if that reduces the table's area. One very long label can spoil that for its level, unless `turn_up_to` rules it out. In a table with many rows that nearly always pays, however tall the header gets, so set `turn_up_to` to what your window can spare, or to 0 to turn nothing. [NOTES.md](NOTES.md) has the details.
 
 ## What's proved
 These hold for every pair of trees and every window. The claims are on `lay_out`, `Layout.view` and `View.body` in [crosstab.stet](crosstab.stet), and on `Tree.toggle`. They compare the code with [entries.stet](entries.stet), which says which of a tree's headings and subtotals are visible, in what order, and with what paths.
