@@ -1,32 +1,47 @@
 # Notes
 
 ## Open questions
-SPEC.md is a short brief, so these were decided without the owner.
-- **What is a narrow heading, and what saves room?** A column heading is narrow if its label is over twice as wide as its body cells together. A row heading is narrow if its body cells are together as tall as its label is wide. Room is the area of the whole table, so collapsing rows can set the column headings upright again.
-- **Should a level's labels turn one by one?** They turn together, which keeps a level even but can miss a smaller table. Over 10 rows, twenty labels of width 5 and one of width 100 stay upright at 201 by 11, where turning just the short ones would give 121 by 15. A label also stays sideways with its level if setting it upright would leave the table the same size.
-- **Does a collapsed group show its subtotal?** Not as a second slot. The group takes one slot, whose path says that it's collapsed, and the caller puts the group's total there.
-- **Do the headers scroll away?** No. They stay at the top and the left of the window, and take their room from it.
+These were decided without the owner.
+- **How much did stretched headings add to the last level, if its own labels stayed upright only because of that room?** Just what's beyond those labels as they stand. Nothing more turns in a squeeze, so they keep their upright width until their level is the thickest.
+- **Is a choice of levels to turn skipped if it would be within the limit once its longest labels were set upright again?** Yes. Its height is judged where its area is, before that step.
 
 ## Rules that must always hold
+These hold with any limits.
 1. Heading cells tile the header exactly, in any window: no gap, no overlap, and nothing outside it.
 2. A parent spans exactly its visible children and its subtotal.
 3. Every body cell has one row path and one column path, and they're those of the headings beside it and above it.
 4. A partly scrolled heading keeps its label in the visible part whenever it fits there.
-5. No label is too big for its cell, and no body cell is smaller than I asked for.
-6. Headings are turned sideways only if that makes the table smaller, and never one that fits its cell upright.
-7. No heading is sideways if, by being upright, it alone would make the table shorter and no wider.
+5. No label, as chosen and cut, is too big for its cell, and no body cell is smaller than I asked for.
+6. Headings are turned sideways only if that makes the table smaller before either header is squeezed, and never one that fits its cell upright.
+7. No heading is sideways if, by being upright, it alone would make the table shorter and no wider before either header is squeezed.
+8. No header is thicker than its limit, and no label is wider than the label limit, whatever is collapsed or turned.
+9. A label is marked as cut exactly if it lost some size, and an upright label is never cut while one of its forms would fit.
+10. Scrolling changes neither a label's form nor whether it's cut, and paths always carry form 0's texts.
+11. Without limits, other forms change no answer.
+
+## Limits, in order
+1. Each label takes its first form that's within the label limit. If none is, it takes its last, cut to that width. The next steps use that size, and so does `turn_up_to`.
+2. Turning is chosen. A column label may turn only if its width, plus the upright heights of the levels that its cell doesn't cover, is within the columns' header limit. The search skips each choice of levels that would pass that limit. The rows' header limit plays no part.
+3. A header that's still over its limit is squeezed to exactly the limit. First the last level gives up what stretched headings added to it, as far as needed. Then each further unit comes from whichever level is then thickest, the one furthest from the body on a tie. A level may reach 0.
+4. In a squeezed header, each upright label takes its first form that fits both the label limit and its cell's thickness, which for a stretched heading is that of all its levels. If none does, it takes its last, cut to fit both. A sideways label keeps its form, and is cut if it must be. Nothing more turns.
+5. Rows and columns are then sized for those labels, so a wrapped label can make its rows taller.
 
 ## Other rules
+- The headers don't scroll away. They stay at the top and the left of the window, and take their room from it.
+- A collapsed group takes one slot, whose path says that it's collapsed. Its subtotal has none.
 - A heading without children ignores `subtotal` and `is_collapsed`. An open group ignores its `cell_size`.
 - A tree without headings has no slots, apart from its total. For a table with one plain column, pass just a total.
 - A header has only the levels that are visible, so it gets thinner as groups collapse.
 - A stretched heading that needs more room than its levels have thickens the last level.
 - A long parent's spare room is shared equally among the slots beneath it. The last slots get the odd units, however they're grouped.
 - A label that's too large for the visible part of its cell fills that part, and slides out with the cell.
+- Only narrow headings turn. A column heading is narrow if its label is over twice as wide as its body cells together. A row heading is narrow if its body cells are together as tall as its label is wide.
+- The room that turning saves is the area of the whole table, so collapsing rows can set the column headings upright again.
+- A level's labels turn together, even where turning just some would give a smaller table. A label stays sideways with its level if setting it upright would leave the table the same size.
 - Turning is chosen a level at a time, for the rows and then for the columns. It tries all levels together and then each one the other way, starting beside the body, so it may miss a better mix. Upright wins a tie.
 - After that, the longest sideways column labels take the width that they need to be upright from a long parent's spare room, but only if that lowers the header.
-- A label is turned only if it's wider than it's high, and has some height. Turning never changes a row's height.
+- A label is turned only if it's wider than it's high, and has some height. A sideways label never makes its rows taller.
 - A cell that has no area, as in a level whose labels all measure 0, is left out of a view.
 - A window may be scrolled past either end, which leaves that part blank. If it's smaller than a header, it clips the header and shows no body.
-- A label's width and height, and a cell size, are at most 2^32 - 1. A cell size is at least 1.
+- A label's width and height, and a cell size, are at most 2^32 - 1. A cell size is at least 1. Both limits run from 1 to 2^32 - 1.
 - A centered label with an odd unit of room to spare has that unit after it.
