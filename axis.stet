@@ -10,7 +10,7 @@ import ./outline {
 }
 import ./placement { Placement }
 import ./sticky { is_aligned, place_label }
-import ./tree { Align, HeadingPath, Length, Tree }
+import ./tree { Align, Form, HeadingPath, Length, Tree }
 import ./turning { find_smaller, is_narrow }
 
 pub type Axis {
@@ -131,7 +131,9 @@ pub data HeadingCell {
   whole: Rect,  // The cell before it was clipped.
   label_area: Rect,  // Inside `area` if it fits there. It's not clipped, so clip to `area` to draw.
   is_sideways: Bool,  // If so, label_area has the label's width as its height.
-  text: Text,
+  text: Text,  // That of the chosen form, in full even if it's cut.
+  form: Size = 0,  // 0 for the label itself, 1 for the first of its other forms, and so on.
+  is_cut: Bool = false,  // If so, label_area is smaller than that form.
   path: HeadingPath,
 }
 
@@ -308,12 +310,15 @@ fn Axis.heading_cell(self, index: Size, frame: Frame) -> HeadingCell? {
     place_label(node.label.shown_height(is_sideways), @align_y, whole.y_span(), area.y_span()),
   )
 
+  Form { text, width, height } = @outline.form(index)
   HeadingCell {
     area,
     whole,
     label_area,
     is_sideways,
-    text: node.label.text,
+    text,
+    form: node.label.form,
+    is_cut: node.label.width < width or node.label.height < height,
     path: @outline.path(index),
   }
 }

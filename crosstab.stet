@@ -15,7 +15,9 @@ import ./tree
 
 pub type Length = tree.Length
 pub type CellSize = tree.CellSize
+pub type Limit = tree.Limit
 pub type Label = tree.Label
+pub type Form = tree.Form
 pub type Side = tree.Side
 pub type Subtotal = tree.Subtotal
 pub type Heading = tree.Heading

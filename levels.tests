@@ -6,7 +6,7 @@ fn bands(tree: Tree) -> Text {
   outline = Outline(tree)
   levels = Levels(outline, outline.nodes.map(node => node.label.width))
   outline.nodes[1..]
-    .map(node => "{node.label.text} {levels.band(node).start}..{levels.band(node).end}")
+    .map(node => "{node.text} {levels.band(node).start}..{levels.band(node).end}")
     .join(", ")
 }
 

@@ -5,7 +5,8 @@ import ./entries {
   Entry, children_are_parts, have_own_positions, parts_have_own_positions, parts_of, slots_in,
   top_entry, visible_in,
 }
-import ./tree { CellSize, Heading, HeadingPath, Kind, Label, Subtotal, Tree, max_length }
+import ./fitting { Fit, best_fit, usual_room }
+import ./tree { CellSize, Form, Heading, HeadingPath, Kind, Label, Subtotal, Tree, max_length }
 
 // The first node stands for the whole tree. It has level 0 to itself, and takes no room.
 pub const root = 0
@@ -20,7 +21,8 @@ pub fn too_many_headings() -> never { panic("a tree has to show fewer than a bil
 pub const max_extent = max_nodes * max_length
 
 pub data Node {
-  label: Label,
+  text: Text,  // That of form 0, which paths carry.
+  label: Fit,  // What's shown of its label.
   kind: Kind,
   level: Size,
   parent: Size,
@@ -41,6 +43,10 @@ pub type Outline {
   pub readonly slot_counts: List<Int>,
   pub readonly body_sizes: List<Int>,
 
+  // Each node's label, with all its forms. Only a limit can call for those, so without one this is
+  // empty, and no time is spent on copying them.
+  pub readonly labels: List<Label>,
+
   pub readonly tree: ProofOnly<Tree>,
   pub readonly entries: ProofOnly<List<Entry>>,  // What each node stands for.
 }
@@ -50,6 +56,19 @@ pub type Outline {
   claim are_slot_counts(@nodes, @slot_counts)
     and are_first_slots(@nodes, @slot_counts, @first_slots)
   claim mirrors(@nodes, @entries, @tree, @nodes.size)
+  claim are_labels_of(@labels, @entries, @tree)
+  claim every i, node in @nodes { node.label.form <= @entries[i].label.other_forms.size }
+  claim @tree.has_limits() or are_whole(@nodes, @entries)
+
+pub spec fn are_labels_of(labels: [Label], entries: [Entry], tree: Tree) -> Bool {
+  if not tree.has_limits() { return labels.size == 0 }
+  labels.size == entries.size and every i, label in labels { label == entries[i].label }
+}
+
+pub spec fn are_whole(nodes: [Node], entries: [Entry]) -> Bool {
+  nodes.size == entries.size
+    and every i, node in nodes { node.label == Fit.whole(entries[i].label) }
+}
 
 pub spec fn is_tree(nodes: [Node]) -> Bool {
   has_root(nodes)
@@ -106,14 +125,14 @@ pub spec fn mirrors_parts(nodes: [Node], entries: [Entry], index: Int) -> Bool {
 }
 
 pub spec fn Node.stands_for(self, entry: Entry, parent: Entry, usual_size: Int) -> Bool {
-  @label == entry.label
+  @text == entry.label.text
     and @kind == entry.kind
     and @cell_size == (entry.cell_size else usual_size)
     and if @kind is :subtotal {
       entry.positions == parent.positions and entry.texts == parent.texts and entry.parts.size == 0
     } else {
       entry.positions == parent.positions + [@position]
-        and entry.texts == parent.texts + [@label.text]
+        and entry.texts == parent.texts + [@text]
         and (entry.parts.size > 0) == (@kind is :open)
     }
 }
@@ -121,12 +140,46 @@ pub spec fn Node.stands_for(self, entry: Entry, parent: Entry, usual_size: Int) 
 pub fn Outline.new(tree: Tree) -> Outline {
   claim result.tree == tree
 
-  (nodes, entries) = list_visible(tree)
+  (nodes, entries, labels) = list_visible(tree)
   cell_sizes = nodes.map(node => if node.kind is :open { 0 } else { Int(node.cell_size) })
   slot_counts = add_up(nodes, cell_sizes.map(size => Int(size > 0)))
   body_sizes = add_up(nodes, cell_sizes)
   first_slots = number_slots(nodes, slot_counts)
-  Outline { nodes, first_slots, slot_counts, body_sizes, tree: proof_only(tree), entries }
+  var outline = Outline {
+    nodes,
+    first_slots,
+    slot_counts,
+    body_sizes,
+    labels,
+    tree: proof_only(tree),
+    entries,
+  }
+
+  if tree.label_limit is not none {
+    outline.show(outline.labels.map(label => best_fit(label, usual_room(tree))))
+  }
+
+  outline
+}
+
+// Changes what's shown of each node's label.
+pub fn Outline.show(edit self, fits: [Fit]) {
+  proved require fits.size == @labels.size > 0 and fits[root].width == 0 and fits[root].height == 0
+  proved require every i, fit in fits { fit.form <= @labels[i].other_forms.size }
+  claim @nodes.size == fits.size
+  claim every i, node in @nodes { node == Node { ..(old @nodes)[i], label: fits[i] } }
+
+  for index, fit in fits { @nodes[index].label = fit }
+}
+
+// The form that's shown of a node's label, before any cutting.
+pub fn Outline.form(self, index: Size) -> Form {
+  proved require root < index < @nodes.size
+  claim result == @entries[index].label.forms()[@nodes[index].label.form]
+
+  node = @nodes[index]
+  if @labels.size > 0 { return @labels[index].form(node.label.form) }
+  Form { text: node.text, width: node.label.width, height: node.label.height }
 }
 
 // What's beneath a node in the caller's tree, which is shown if the node is open.
@@ -137,17 +190,27 @@ spec fn Branch.is_beneath(self, entry: Entry) -> Bool {
     or entry.parts == parts_of(entry.positions, entry.texts, @headings, @subtotal)
 }
 
-fn list_visible(tree: Tree) -> (List<Node>, ProofOnly<List<Entry>>) {
+fn list_visible(tree: Tree) -> (List<Node>, ProofOnly<List<Entry>>, List<Label>) {
   claim is_tree(result.0) and result.0.size <= max_nodes
   claim mirrors(result.0, result.1, tree, result.0.size)
+  claim are_whole(result.0, result.1) and are_labels_of(result.2, result.1, tree)
 
   label = Label { text: "", width: 0, height: 0 }
-  top = Node { label, kind: :open, level: 0, parent: root, position: 0, cell_size: tree.cell_size }
+  top = Node {
+    text: "",
+    label: Fit.whole(label),
+    kind: :open,
+    level: 0,
+    parent: root,
+    position: 0,
+    cell_size: tree.cell_size,
+  }
 
   // Each of these has an item for each node.
   var nodes: List<Node> = [top]
   var branches: List<Branch> = [Branch { headings: tree.headings, subtotal: tree.total }]
   var entries: ProofOnly<List<Entry>> = proof_only([top_entry(tree)])
+  var labels: List<Label> = if tree.has_limits() { [label] } else { [] }
 
   var index = 0
   while index < nodes.size {
@@ -155,6 +218,7 @@ fn list_visible(tree: Tree) -> (List<Node>, ProofOnly<List<Entry>>) {
     invariant 0 <= index <= nodes.size and is_tree_up_to(nodes, index)
     invariant mirrors(nodes, entries, tree, index) and branches.size == nodes.size
     invariant every i in 0..nodes.size { branches[i].is_beneath(entries[i]) }
+    invariant are_whole(nodes, entries) and are_labels_of(labels, entries, tree)
     decreases max_nodes - index
 
     if nodes[index].kind is :open {
@@ -164,13 +228,14 @@ fn list_visible(tree: Tree) -> (List<Node>, ProofOnly<List<Entry>>) {
       proof parts_have_own_positions(group.positions, group.texts, branch.headings, branch.subtotal)
       adopt(edit nodes, edit entries, index, children, proof_only(tree))
       branches.append(branches_of(branch, group))
+      if tree.has_limits() { labels.append(labels_of(branch, group)) }
       if nodes.size > max_nodes { too_many_headings() }
     }
 
     index += 1
   }
 
-  (nodes, entries)
+  (nodes, entries, labels)
 }
 
 spec fn stand_for_parts(children: [Node], group: Entry, usual_size: Int) -> Bool {
@@ -226,7 +291,7 @@ fn children_of(
   group: ProofOnly<Entry>,
 ) -> List<Node> {
   proved require group.kind is :open and branch.is_beneath(group)
-  claim stand_for_parts(result, group, usual_size)
+  claim stand_for_parts(result, group, usual_size) and are_whole(result, group.parts)
   claim result.size == branch.headings.size + Int(branch.subtotal is not none)
   claim every child in result { child.is_new(parent, level) }
 
@@ -241,7 +306,8 @@ fn children_of(
 
     cell_size = heading.cell_size else usual_size
     children.push(Node {
-      label: heading.label,
+      text: heading.label.text,
+      label: Fit.whole(heading.label),
       kind: heading.kind(),
       level,
       parent,
@@ -252,7 +318,16 @@ fn children_of(
 
   if branch.subtotal is some(sum) {
     cell_size = sum.cell_size else usual_size
-    node = Node { label: sum.label, kind: :subtotal, level, parent, position: 0, cell_size }
+    node = Node {
+      text: sum.label.text,
+      label: Fit.whole(sum.label),
+      kind: :subtotal,
+      level,
+      parent,
+      position: 0,
+      cell_size,
+    }
+
     children.insert(if sum.side is :before { 0 } else { children.size }, node)
   }
 
@@ -279,6 +354,21 @@ fn branches_of(branch: Branch, group: ProofOnly<Entry>) -> List<Branch> {
   }
 
   branches
+}
+
+// Returns the label of each of the nodes that `children_of` returns.
+fn labels_of(branch: Branch, group: ProofOnly<Entry>) -> List<Label> {
+  proved require group.kind is :open and branch.is_beneath(group)
+  claim result.size == group.parts.size
+  claim every i, label in result { label == group.parts[i].label }
+
+  proof children_are_parts(group.positions, group.texts, branch.headings, branch.subtotal)
+  var labels = branch.headings.map(heading => heading.label)
+  if branch.subtotal is some(sum) {
+    labels.insert(if sum.side is :before { 0 } else { labels.size }, sum.label)
+  }
+
+  labels
 }
 
 pub spec fn sum_between(values: [Int], start: Int, end: Int) -> Int {
@@ -374,7 +464,7 @@ pub fn Outline.path(self, index: Size) -> HeadingPath {
     invariant @entries[index].texts == @entries[at].texts + path.texts.reversed()
 
     path.positions.push(@nodes[at].position)
-    path.texts.push(@nodes[at].label.text)
+    path.texts.push(@nodes[at].text)
     at = @nodes[at].parent
   }
 

@@ -7,7 +7,7 @@ fn spans(tree: Tree) -> Text {
   found = assign_spans(outline, outline.nodes.map(node => node.label.width))
   var parts = List<Text>()
   for index in 1..found.size {
-    parts.push("{outline.nodes[index].label.text} {found[index].start}..{found[index].end}")
+    parts.push("{outline.nodes[index].text} {found[index].start}..{found[index].end}")
   }
 
   parts.join(", ")

@@ -9,15 +9,31 @@ pub type Length = Int where 0 <= it <= max_length
 // The width of a column's body cells, or the height of a row's.
 pub type CellSize = Int where 1 <= it <= max_length
 
-// A heading's text, and the room that it takes when it's upright, including any padding.
-pub data Label { text: Text, width: Length, height: Length }
+// The most that a header or a label may take.
+pub type Limit = Int where 1 <= it <= max_length
 
-internal fn Label.shown_width(self, is_sideways: Bool) -> Length {
-  if is_sideways { @height } else { @width }
+// A heading's text, and the room that it takes when it's upright, including any padding.
+pub data Label {
+  text: Text,
+  width: Length,
+  height: Length,
+  other_forms: List<Form> = [],  // What to show if a limit leaves too little room, best first.
 }
 
-internal fn Label.shown_height(self, is_sideways: Bool) -> Length {
-  if is_sideways { @width } else { @height }
+// One way to show a label, such as wrapped or abbreviated. It's measured as a label is.
+pub data Form { text: Text, width: Length, height: Length }
+
+// The label itself is form 0.
+pub spec fn Label.forms(self) -> [Form] {
+  [Form { text: @text, width: @width, height: @height }] + @other_forms
+}
+
+internal fn Label.form(self, number: Size) -> Form {
+  proved require number <= @other_forms.size
+  claim result == @forms()[number]
+
+  if number > 0 { return @other_forms[number - 1] }
+  Form { text: @text, width: @width, height: @height }
 }
 
 // Whether a subtotal comes before or after the headings that it adds up.
@@ -49,7 +65,10 @@ pub data Tree {
   align_x: Align = :start,
   align_y: Align = :start,
   turn_up_to: Length = max_length,  // A wider label is never turned sideways, so 0 turns none.
+  label_limit: Limit? = none,       // The greatest width of any label, as it reads.
 }
+
+internal fn Tree.has_limits(self) -> Bool { @label_limit is not none }
 
 // An open group stands over other headings. Each other kind has a slot: a row or a column of cells.
 pub type Kind = open | leaf | collapsed | subtotal

@@ -2,14 +2,14 @@
 //
 // Turning is decided for a level at a time, since one turned label thickens the level for them all.
 // Then the longest column labels are set upright again where there's room.
+import ./fitting { Fit }
 import ./geometry { Direction }
 import ./lowering { lower_header }
 import ./outline { Outline, max_extent }
 import ./placement { Placement, can_all_turn }
-import ./tree { Label }
 
 // Whether a heading is a candidate for turning, given what its body cells need along its axis.
-pub fn is_narrow(label: Label, body_size: Int, direction: Direction) -> Bool {
+pub fn is_narrow(label: Fit, body_size: Int, direction: Direction) -> Bool {
   proved require 0 <= body_size <= max_extent
 
   // A label that has no height would have no width once turned, and its cell could vanish.

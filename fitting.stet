@@ -1,0 +1,55 @@
+// Chooses which of a label's forms to show in the room that it has, and cuts it if it must.
+import ./tree { Label, Length, Tree, max_length }
+
+// The most that a label may take, as it reads.
+pub data Room { width: Length, height: Length }
+
+// The room for each of a tree's labels, unless its header is squeezed.
+pub fn usual_room(tree: Tree) -> Room {
+  Room { width: tree.label_limit else max_length, height: max_length }
+}
+
+// The number of one of a label's forms, and its size as it reads, after any cutting.
+pub data Fit { form: Size, width: Length, height: Length }
+
+// The label itself, uncut.
+pub fn Fit.whole(label: Label) -> Fit { Fit { form: 0, width: label.width, height: label.height } }
+
+pub fn Fit.shown_width(self, is_sideways: Bool) -> Length {
+  if is_sideways { @height } else { @width }
+}
+
+pub fn Fit.shown_height(self, is_sideways: Bool) -> Length {
+  if is_sideways { @width } else { @height }
+}
+
+pub fn Fit.cut_to(self, room: Room) -> Fit {
+  Fit { form: @form, width: min(@width, room.width), height: min(@height, room.height) }
+}
+
+// It's the label's first form that's within this size, or its last if none is.
+pub spec fn Fit.is_first_within(self, label: Label, width: Int, height: Int) -> Bool {
+  forms = label.forms()
+  chosen = forms.get(@form) else return false
+  (every i in 0..@form { forms[i].width > width or forms[i].height > height })
+    and (@form == forms.size - 1 or (chosen.width <= width and chosen.height <= height))
+}
+
+// It has lost just the part of its form that's beyond this size.
+pub spec fn Fit.is_cut_to(self, label: Label, width: Int, height: Int) -> Bool {
+  chosen = label.forms().get(@form) else return false
+  @width == min(chosen.width, width) and @height == min(chosen.height, height)
+}
+
+pub fn best_fit(label: Label, room: Room) -> Fit {
+  claim result.is_first_within(label, room.width, room.height)
+  claim result.is_cut_to(label, room.width, room.height)
+
+  var fit = Fit.whole(label)
+  for index, other in label.other_forms {
+    if fit.width <= room.width and fit.height <= room.height { return fit }
+    fit = Fit { form: index + 1, width: other.width, height: other.height }
+  }
+
+  fit.cut_to(room)
+}
