@@ -10,8 +10,8 @@ import ./outline {
 }
 import ./placement { Placement }
 import ./sticky { is_aligned, place_label }
-import ./tree { Align, Form, HeadingPath, Length, Tree }
-import ./turning { find_smaller, is_narrow }
+import ./tree { Align, Form, HeadingPath, Length, Limit, Tree }
+import ./turning { find_smaller, has_room_to_turn, is_narrow }
 
 pub type Axis {
   pub readonly direction: Direction,
@@ -20,10 +20,11 @@ pub type Axis {
   align_x: Align,
   align_y: Align,
   turn_up_to: Length,
+  header_limit: Limit?,
 }
   claim @placement.suits(@outline, @direction)
   claim @align_x == @outline.tree.align_x and @align_y == @outline.tree.align_y
-  claim @turn_up_to == @outline.tree.turn_up_to
+  claim @turn_up_to == @outline.tree.turn_up_to and @header_limit == @outline.tree.header_limit
 
 // Lays out a tree with every heading upright.
 pub fn Axis.new(tree: Tree, direction: Direction) -> Axis {
@@ -39,6 +40,7 @@ pub fn Axis.new(tree: Tree, direction: Direction) -> Axis {
     align_x: tree.align_x,
     align_y: tree.align_y,
     turn_up_to: tree.turn_up_to,
+    header_limit: tree.header_limit,
   }
 }
 
@@ -47,13 +49,22 @@ pub fn Axis.turn_headings(edit self, other: Axis) {
   claim identical(self, old self) or @area_with(other) < (old self).area_with(other)
   claim @tree() == (old self).tree()
 
+  // Turning only ever thins a row header, so just the columns' limit can stand in its way.
+  limit = if @direction is :columns and @header_limit is some(most) {
+    Int(most)
+  } else {
+    max_extent
+  }
+
   is_candidate = List.filled_by(@outline.nodes.size, index => {
-    label = @outline.nodes[index].label
-    label.width <= @turn_up_to and is_narrow(label, @outline.body_sizes[index], @direction)
+    node = @outline.nodes[index]
+    node.label.width <= @turn_up_to
+      and is_narrow(node.label, @outline.body_sizes[index], @direction)
+      and has_room_to_turn(node, @placement.levels, limit)
   })
 
   smaller =
-    find_smaller(@outline, @direction, is_candidate, @placement, other.placement) else return
+    find_smaller(@outline, @direction, is_candidate, @placement, other.placement, limit) else return
   @placement = smaller
 }
 

@@ -65,10 +65,11 @@ pub data Tree {
   align_x: Align = :start,
   align_y: Align = :start,
   turn_up_to: Length = max_length,  // A wider label is never turned sideways, so 0 turns none.
-  label_limit: Limit? = none,       // The greatest width of any label, as it reads.
+  header_limit: Limit? = none,  // The greatest width of a row header, or height of a column header.
+  label_limit: Limit? = none,  // The greatest width of any label, as it reads.
 }
 
-internal fn Tree.has_limits(self) -> Bool { @label_limit is not none }
+internal fn Tree.has_limits(self) -> Bool { @header_limit is not none or @label_limit is not none }
 
 // An open group stands over other headings. Each other kind has a slot: a row or a column of cells.
 pub type Kind = open | leaf | collapsed | subtotal

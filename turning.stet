@@ -4,8 +4,9 @@
 // Then the longest column labels are set upright again where there's room.
 import ./fitting { Fit }
 import ./geometry { Direction }
+import ./levels { Levels }
 import ./lowering { lower_header }
-import ./outline { Outline, max_extent }
+import ./outline { Node, Outline, max_extent }
 import ./placement { Placement, can_all_turn }
 
 // Whether a heading is a candidate for turning, given what its body cells need along its axis.
@@ -21,22 +22,33 @@ pub fn is_narrow(label: Fit, body_size: Int, direction: Direction) -> Bool {
   }
 }
 
+// Whether a column label could turn within the header limit, if the other levels stayed upright.
+pub fn has_room_to_turn(node: Node, upright: Levels, limit: Int) -> Bool {
+  proved require upright.has_level_of(node)
+
+  node.label.width + upright.thickness() - upright.band(node).size() <= limit
+}
+
 // The area of the table that has these two axes, headers included.
 pub fn table_area(axis: Placement, other: Placement) -> i128 {
   i128(axis.length() + other.thickness()) * i128(axis.thickness() + other.length())
 }
 
 // Returns a placement that turns some of the candidates, if it finds one that makes the table
-// smaller than `upright` does.
+// smaller than `upright` does, and whose header is no thicker than `limit`.
 pub fn find_smaller(
   outline: Outline,
   direction: Direction,
   is_candidate: [Bool],
   upright: Placement,
   other: Placement,
+  limit: Int,
 ) -> Placement? {
   proved require upright.suits(outline, direction) and can_all_turn(outline, is_candidate)
-  claim if result is some(found) { found.suits(outline, direction) }
+  claim if result is some(found) {
+    found.suits(outline, direction) and found.thickness() <= limit
+  }
+
   claim if result is some(found) { table_area(found, other) < table_area(upright, other) }
 
   var levels = List<Size>()
@@ -50,7 +62,7 @@ pub fn find_smaller(
   upright_area = table_area(upright, other)
   var turned = Set.of(levels)
   var best = place_turning(outline, direction, is_candidate, turned)
-  if table_area(best, other) >= upright_area {
+  if best.thickness() > limit or table_area(best, other) >= upright_area {
     turned = Set()
     best = copy upright
   }
@@ -61,6 +73,7 @@ pub fn find_smaller(
     was_turned = changed.swap_remove(level)
     if not was_turned { changed.add(level) }
     trial = place_turning(outline, direction, is_candidate, changed)
+    if trial.thickness() > limit { continue }
     saving = table_area(best, other) - table_area(trial, other)
     if saving > 0 or (saving == 0 and was_turned) { (best, turned) = (trial, changed) }
   }

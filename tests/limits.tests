@@ -75,3 +75,34 @@ test "turning goes by a label's size within the label limit" {
   shown = as_columns(Tree { headings, cell_size: 2, label_limit: 8, turn_up_to: 8 })
   expect shown.labels() == ["a 1x8 sideways cut", "b1 2x7 form 1 sideways", "c1 4x1 form 1"]
 }
+
+test "a column label turns only if it's then within the header limit" {
+  headings = leaves([label("a", 8, 1), label("b", 9, 1), label("c", 40, 1)])
+  free = as_columns(Tree { headings, cell_size: 2 })
+  expect free.labels() == ["a 1x8 sideways", "b 1x9 sideways", "c 1x40 sideways"]
+  expect free.size == (7, 1040)
+
+  nine = as_columns(Tree { headings, cell_size: 2, header_limit: 9 })
+  expect nine.labels() == ["a 1x8 sideways", "b 1x9 sideways", "c 40x1"]
+  expect nine.slot_sizes() == [2, 2, 40] and nine.size == (45, 1009)
+
+  eight = as_columns(Tree { headings, cell_size: 2, header_limit: 8 })
+  expect eight.labels() == ["a 1x8 sideways", "b 9x1", "c 40x1"] and eight.size == (52, 1008)
+}
+
+test "levels don't turn together if that would pass the header limit" {
+  headings = [group(label("P", 9, 1), [label("a", 6, 1), label("b", 6, 1)])]
+  both = as_columns(Tree { headings, cell_size: 2, header_limit: 15 })
+  expect both.labels() == ["P 1x9 sideways", "a 1x6 sideways", "b 1x6 sideways"]
+  expect both.size == (5, 1015)
+
+  one = as_columns(Tree { headings, cell_size: 2, header_limit: 14 })
+  expect one.labels() == ["P 9x1", "a 1x6 sideways", "b 1x6 sideways"]
+  expect one.slot_sizes() == [4, 5] and one.size == (10, 1007)
+}
+
+test "a stretched column label may turn in the room of all the levels that it covers" {
+  headings = [group(label("P", 1, 3), [label("a", 9, 1)]), Heading { label: label("b", 9, 1) }]
+  shown = as_columns(Tree { headings, cell_size: 2, header_limit: 9 })
+  expect shown.labels() == ["P 1x3", "a 9x1", "b 1x9 sideways"]
+}
