@@ -3,7 +3,9 @@
 part proofs/axis
 
 import ./entries { Entry, slots_in, top_entry, visible_in }
+import ./fitting { Fit, best_fit, usual_room }
 import ./geometry { Direction, Rect, Span }
+import ./levels { Levels }
 import ./outline {
   Outline, descendants_have_nodes, entry_leads_back, is_above, is_above_if_prefix, max_extent,
   node_is_visible, paths_differ, root, slots_are_counted, slots_are_numbered,
@@ -21,10 +23,12 @@ pub type Axis {
   align_y: Align,
   turn_up_to: Length,
   header_limit: Limit?,
+  label_limit: Limit?,
 }
   claim @placement.suits(@outline, @direction)
   claim @align_x == @outline.tree.align_x and @align_y == @outline.tree.align_y
-  claim @turn_up_to == @outline.tree.turn_up_to and @header_limit == @outline.tree.header_limit
+  claim @turn_up_to == @outline.tree.turn_up_to
+  claim @header_limit == @outline.tree.header_limit and @label_limit == @outline.tree.label_limit
 
 // Lays out a tree with every heading upright.
 pub fn Axis.new(tree: Tree, direction: Direction) -> Axis {
@@ -41,6 +45,7 @@ pub fn Axis.new(tree: Tree, direction: Direction) -> Axis {
     align_y: tree.align_y,
     turn_up_to: tree.turn_up_to,
     header_limit: tree.header_limit,
+    label_limit: tree.label_limit,
   }
 }
 
@@ -66,6 +71,27 @@ pub fn Axis.turn_headings(edit self, other: Axis) {
   smaller =
     find_smaller(@outline, @direction, is_candidate, @placement, other.placement, limit) else return
   @placement = smaller
+}
+
+// Squeezes the header to its limit if it's over that, and has the labels give way.
+pub fn Axis.squeeze(edit self) {
+  limit = @header_limit else return
+  if @thickness() <= limit { return }
+
+  levels = @placement.squeezed_levels(@outline, @direction, limit)
+  fits = List.filled_by(@outline.nodes.size, index => @fit_in(levels, index))
+  @outline.show(fits)
+  @placement = Placement.in_levels(@outline, @direction, levels, @placement.is_sideways)
+}
+
+// What there's room for of a node's label, once the header is squeezed to these levels.
+fn Axis.fit_in(self, levels: Levels, index: Size) -> Fit {
+  proved require index < @outline.labels.size and levels.has_level_of(@outline.nodes[index])
+
+  node = @outline.nodes[index]
+  is_sideways = @placement.is_sideways[index]
+  room = usual_room(@label_limit).in_cell(levels.band(node).size(), @direction, is_sideways)
+  if is_sideways { node.label.cut_to(room) } else { best_fit(@outline.labels[index], room) }
 }
 
 pub spec fn Axis.tree(self) -> Tree { @outline.tree }

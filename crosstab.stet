@@ -51,6 +51,9 @@ pub fn lay_out(rows: Tree, columns: Tree) -> Layout {
   row_axis.turn_headings(column_axis)
   column_axis.turn_headings(row_axis)
 
+  row_axis.squeeze()
+  column_axis.squeeze()
+
   // An axis lays out its tree whichever headings are turned.
   proof {
     tree_is_laid_out(row_axis)

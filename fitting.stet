@@ -1,12 +1,24 @@
 // Chooses which of a label's forms to show in the room that it has, and cuts it if it must.
-import ./tree { Label, Length, Tree, max_length }
+import ./geometry { Direction }
+import ./tree { Label, Length, Limit, max_length }
 
 // The most that a label may take, as it reads.
 pub data Room { width: Length, height: Length }
 
 // The room for each of a tree's labels, unless its header is squeezed.
-pub fn usual_room(tree: Tree) -> Room {
-  Room { width: tree.label_limit else max_length, height: max_length }
+pub fn usual_room(label_limit: Limit?) -> Room {
+  Room { width: label_limit else max_length, height: max_length }
+}
+
+// What's left of the room in a cell of this thickness.
+pub fn Room.in_cell(self, thickness: Int, direction: Direction, is_sideways: Bool) -> Room {
+  proved require thickness >= 0
+
+  if (direction is :rows) != is_sideways {
+    Room { ..self, width: min(@width, thickness) }
+  } else {
+    Room { ..self, height: min(@height, thickness) }
+  }
 }
 
 // The number of one of a label's forms, and its size as it reads, after any cutting.
@@ -21,6 +33,16 @@ pub fn Fit.shown_width(self, is_sideways: Bool) -> Length {
 
 pub fn Fit.shown_height(self, is_sideways: Bool) -> Length {
   if is_sideways { @width } else { @height }
+}
+
+// The room that it takes across its header.
+pub fn Fit.thickness(self, direction: Direction, is_sideways: Bool) -> Length {
+  if direction is :rows { @shown_width(is_sideways) } else { @shown_height(is_sideways) }
+}
+
+// The room that it takes along its axis.
+pub fn Fit.length(self, direction: Direction, is_sideways: Bool) -> Length {
+  if direction is :rows { @shown_height(is_sideways) } else { @shown_width(is_sideways) }
 }
 
 pub fn Fit.cut_to(self, room: Room) -> Fit {

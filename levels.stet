@@ -1,7 +1,8 @@
 // Places headings across their axis: downward for columns, and from left to right for rows.
 import ./geometry { Span }
 import ./outline { Node, Outline, max_extent, root }
-import ./tree { Length, max_length }
+import ./squeezing { shrink_largest }
+import ./tree { Length, Limit, max_length }
 
 // Level n runs from edges[n] to edges[n + 1]. Level 0 is the root's, and takes no room.
 pub type Levels { pub readonly edges: List<Int> }
@@ -51,6 +52,30 @@ pub fn Levels.new(outline: Outline, label_sizes: [Length]) -> Levels {
   edges[thickest.size] = end
   Levels { edges }
 }
+
+// Makes the header exactly as thick as the limit. `last_need` is the room that the last level's own
+// labels take, so stretched headings added whatever else it has. That's the first to go.
+pub fn Levels.squeezed(self, limit: Limit, last_need: Length) -> Levels {
+  proved require @thickness() > limit
+  claim result.thickness() == limit and result.edges.size == @edges.size
+
+  // No level grows, so nor does any run of them.
+  claim every a in 0..@edges.size {
+    every b in a..@edges.size { result.edges[b] - result.edges[a] <= @edges[b] - @edges[a] }
+  }
+
+  last = @last_level()
+  var edges = copy @edges
+  edges[last + 1] = min(@thickness(), max(limit, edges[last] + last_need))
+  if edges[last + 1] > limit {
+    sizes = List.filled_by(last + 1, level => edges[level + 1] - edges[level])
+    for level, size in shrink_largest(sizes, limit) { edges[level + 1] = edges[level] + size }
+  }
+
+  Levels { edges }
+}
+
+pub fn Levels.last_level(self) -> Size { @edges.size - 2 }
 
 pub spec fn Levels.has_room(self, node: Node, size: Int) -> Bool {
   @has_level_of(node) and @band(node).end - @band(node).start >= size

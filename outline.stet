@@ -156,7 +156,7 @@ pub fn Outline.new(tree: Tree) -> Outline {
   }
 
   if tree.label_limit is not none {
-    outline.show(outline.labels.map(label => best_fit(label, usual_room(tree))))
+    outline.show(outline.labels.map(label => best_fit(label, usual_room(tree.label_limit))))
   }
 
   outline

@@ -3,7 +3,7 @@ import ./geometry { Direction, Span }
 import ./levels { Levels }
 import ./outline { Node, Outline, max_extent, root }
 import ./spans { are_nested, assign_spans }
-import ./tree { Length }
+import ./tree { Length, Limit }
 
 pub type Placement {
   pub readonly spans: List<Span>,
@@ -65,6 +65,38 @@ pub fn Placement.new(outline: Outline, direction: Direction, may_turn: [Bool]) -
       Placement { spans, levels: Levels(outline, heights(outline, is_sideways)), is_sideways }
     }
   }
+}
+
+pub fn Placement.squeezed_levels(
+  self,
+  outline: Outline,
+  direction: Direction,
+  limit: Limit,
+) -> Levels {
+  proved require @is_sideways.size == outline.nodes.size and @thickness() > limit
+
+  var last_need: Length = 0
+  for index, node in outline.nodes {
+    if node.level == @levels.last_level() {
+      last_need = max(last_need, node.label.thickness(direction, @is_sideways[index]))
+    }
+  }
+
+  @levels.squeezed(limit, last_need)
+}
+
+// Sizes the rows or the columns for labels that have been fitted to these levels.
+pub fn Placement.in_levels(
+  outline: Outline,
+  direction: Direction,
+  take levels: Levels,
+  take is_sideways: List<Bool>,
+) -> Placement {
+  proved require is_sideways.size == outline.nodes.size
+
+  nodes = outline.nodes
+  lengths = List.filled_by(nodes.size, i => nodes[i].label.length(direction, is_sideways[i]))
+  Placement { spans: assign_spans(outline, lengths), levels, is_sideways }
 }
 
 fn heights(outline: Outline, is_sideways: [Bool]) -> List<Length> {

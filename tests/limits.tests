@@ -47,6 +47,8 @@ fn Table.labels(self) -> List<Text> {
   })
 }
 
+fn Table.cell_widths(self) -> List<Int> { @cells.map(cell => cell.whole.width) }
+
 fn Table.slot_sizes(self) -> List<Int> { @slots.map(slot => slot.whole.size()) }
 
 test "a label takes its first form within the label limit, or else its last, cut" {
@@ -105,4 +107,94 @@ test "a stretched column label may turn in the room of all the levels that it co
   headings = [group(label("P", 1, 3), [label("a", 9, 1)]), Heading { label: label("b", 9, 1) }]
   shown = as_columns(Tree { headings, cell_size: 2, header_limit: 9 })
   expect shown.labels() == ["P 1x3", "a 9x1", "b 1x9 sideways"]
+}
+
+test "a squeezed row header has its labels wrap, or else cuts them" {
+  children = [label("a", 20, 1, [(11, 2), (4, 1)]), label("b", 14, 1)]
+  parent = group(label("P", 30, 1, [(16, 2), (10, 5)]), children)
+  var tree = Tree { headings: [parent], cell_size: 1, header_limit: 21 }
+  open = as_rows(tree)
+  expect open.labels() == ["P2 10x5 form 2", "a1 11x2 form 1", "b 11x1 cut"]
+  expect open.cell_widths() == [10, 11, 11]
+  expect open.slot_sizes() == [3, 2] and open.size == (26, 6)
+  expect open.slots[0].path.texts == ["P", "a"]
+
+  expect tree.toggle([0])
+  collapsed = as_rows(tree)
+  expect collapsed.labels() == ["P1 16x2 form 1"]
+  expect collapsed.cell_widths() == [21] and collapsed.size == (26, 3)
+}
+
+test "what a stretched heading added goes first, and then the thickest level gives way" {
+  tree = Tree {
+    headings: [group(label("P", 10, 1), [label("a", 4, 1)])],
+    cell_size: 1,
+    total: Subtotal { label: label("total", 40, 1) },
+  }
+
+  sixteen = as_rows(Tree { ..tree, header_limit: 16 })
+  expect sixteen.labels() == ["P 10x1", "a 4x1", "total 16x1 cut"]
+  expect sixteen.cell_widths() == [10, 6, 16]
+
+  twelve = as_rows(Tree { ..tree, header_limit: 12 })
+  expect twelve.labels() == ["P 8x1 cut", "a 4x1", "total 12x1 cut"]
+  expect twelve.cell_widths() == [8, 4, 12]
+
+  one = as_rows(Tree { ..tree, header_limit: 1 })
+  expect one.labels() == ["a 1x1 cut", "total 1x1 cut"]
+  expect one.cell_widths() == [1, 1] and one.slots[0].path.texts == ["P", "a"]
+}
+
+test "a sideways label keeps its form in a squeeze, and is cut if it must be" {
+  headings = [group(label("P", 12, 2, [(5, 4)]), [label("a", 20, 1), label("b", 4, 1)])]
+  ten = as_rows(Tree { headings, cell_size: 6, header_limit: 10 })
+  expect ten.labels() == ["P 2x12 sideways", "a 8x1 cut", "b 4x1"]
+  expect ten.cell_widths() == [2, 8, 8] and ten.size == (15, 13)
+
+  three = as_rows(Tree { headings, cell_size: 6, header_limit: 3 })
+  expect three.labels() == ["P 1x12 sideways cut", "a 2x1 cut", "b 2x1 cut"]
+  expect three.cell_widths() == [1, 2, 2]
+}
+
+test "the widest labels are squeezed at once" {
+  headings = [group(label("P", 0xffff_ffff, 1), [label("a", 0xffff_ffff, 1)])]
+  shown = as_rows(Tree { headings, cell_size: 1, header_limit: 7 })
+  expect shown.labels() == ["P 3x1 cut", "a 4x1 cut"]
+  expect shown.cell_widths() == [3, 4] and shown.size == (12, 2)
+
+  // The greatest limit is still a limit.
+  expect as_rows(Tree { headings, cell_size: 1, header_limit: 0xffff_ffff }).cell_widths()
+    == [0x7fff_ffff, 0x8000_0000]
+}
+
+test "a squeezed column header takes lower forms, which can widen its columns" {
+  headings = [group(label("P", 4, 3, [(12, 1)]), [label("a", 3, 2), label("b", 5, 3)])]
+  shown = as_columns(Tree { headings, cell_size: 2, header_limit: 3 })
+  expect shown.labels() == ["P1 12x1 form 1", "a 3x2", "b 5x2 cut"]
+  expect shown.cells.map(cell => cell.whole.height) == [1, 2, 2]
+  expect shown.slot_sizes() == [5, 7] and shown.size == (13, 1003)
+}
+
+test "a form has to fit both limits, or else the last is cut to both" {
+  headings = leaves([label("a", 4, 3, [(12, 1), (5, 2)]), label("b", 4, 3, [(12, 1), (7, 3)])])
+  shown = as_columns(Tree { headings, cell_size: 2, header_limit: 2, label_limit: 6 })
+  expect shown.labels() == ["a2 5x2 form 2", "b2 6x2 form 2 cut"]
+}
+
+test "what turning the columns saves is judged before the rows are squeezed" {
+  // Beside a row header that's 1 wide, turning would take the table from 9 by 11 to 2 by 18.
+  rows = Tree { headings: leaves([label("row", 99, 1)]), cell_size: 10, header_limit: 1 }
+  layout = lay_out(rows, Tree { headings: leaves([label("a", 8, 1)]), cell_size: 1 })
+  expect (layout.width(), layout.height()) == (9, 11)
+}
+
+test "a label that stayed upright in a stretched heading's room counts as its level's own" {
+  tree = Tree {
+    headings: [group(label("P", 9, 9), [label("a", 5, 1), label("b", 30, 1)])],
+    cell_size: 30,
+    total: Subtotal { label: label("total", 20, 1), cell_size: 1 },
+    header_limit: 12,
+  }
+
+  expect as_rows(tree).labels() == ["P 7x9 cut", "a 5x1", "b 1x30 sideways", "total 12x1 cut"]
 }
