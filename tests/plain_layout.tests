@@ -1,13 +1,43 @@
 // A slow, plain version of the whole package, which follows NOTES.md and shares no code with it.
 // The other tests check that an answer is allowed, and this one that it's exactly the right one.
-import crosstab { Align, HeadingCell, Rect, Slot, Span, Tree, Window, lay_out }
+import crosstab { Align, Form, HeadingCell, Label, Rect, Slot, Span, Tree, Window, lay_out }
 import random
 import ./plain_walk { Shown, shown_in }
-import ./random_tables { random_tree, random_window, whole_window }
+import ./random_tables { change_labels, random_trees, random_window, whole_window }
 
 // These are keyed by a label's text, which is unique in a random tree.
 type Sizes = Map<Text, Int>
 type Spans = Map<Text, Span>
+type Choices = Map<Text, Choice>
+
+// One of a label's forms, at its size after cutting.
+data Choice { number: Int, text: Text, width: Int, height: Int, is_cut: Bool = false }
+
+const no_limit = 1_000_000
+
+fn Choice.cut_to(self, width: Int, height: Int) -> Choice {
+  if @width <= width and @height <= height { return self }
+  Choice { ..self, width: min(@width, width), height: min(@height, height), is_cut: true }
+}
+
+fn choose(label: Label, width: Int, height: Int) -> Choice {
+  var all: List<Choice> = []
+  for form in [Form { text: label.text, width: label.width, height: label.height }]
+      + label.other_forms {
+    all.push(Choice { number: all.size, text: form.text, width: form.width, height: form.height })
+  }
+
+  cut = all.map(choice => choice.cut_to(width, height))
+  cut.first_where(choice => not choice.is_cut) else cut[cut.size - 1]
+}
+
+// Gives each label its size within the label limit, and leaves its text.
+fn within_label_limit(tree: Tree) -> Tree {
+  change_labels(tree, label => {
+    choice = choose(label, tree.label_limit else no_limit, no_limit)
+    Label { text: label.text, width: choice.width, height: choice.height }
+  })
+}
 
 fn depth_first(siblings: [Shown]) -> List<Shown> {
   var all = List<Shown>()
@@ -91,11 +121,21 @@ fn Header.area_with(self, other: Header) -> Int {
   (@length() + other.thickness()) * (@thickness() + other.length())
 }
 
+fn candidates_in(tree: Tree, is_rows: Bool) -> List<Shown> {
+  narrow = depth_first(shown_in(tree)).filter(shown => is_candidate(shown, tree, is_rows))
+  if is_rows { return narrow }
+  limit = tree.header_limit else return narrow
+  upright = place(tree, is_rows, [])
+  narrow.filter(shown => {
+    band = upright.across[shown.label.text]
+    (above, below) = (band.start, upright.thickness() - band.end)
+    above + shown.label.width + below <= limit
+  })
+}
+
 // Lays out a tree whose narrow headings may turn in these levels.
 fn Header.new(tree: Tree, is_rows: Bool, levels: [Int]) -> Header {
-  chosen = depth_first(shown_in(tree))
-    .filter(shown => levels.has(level_of(shown)) and is_candidate(shown, tree, is_rows))
-  place(tree, is_rows, chosen)
+  place(tree, is_rows, candidates_in(tree, is_rows).filter(shown => levels.has(level_of(shown))))
 }
 
 // Lays out a tree in which the chosen headings may turn.
@@ -125,7 +165,7 @@ fn place(tree: Tree, is_rows: Bool, chosen: [Shown]) -> Header {
 
 // Tries all the levels together, and then each one the other way, starting beside the body.
 fn turn(tree: Tree, is_rows: Bool, other: Header) -> Header {
-  candidates = depth_first(shown_in(tree)).filter(shown => is_candidate(shown, tree, is_rows))
+  candidates = candidates_in(tree, is_rows)
   levels = Set.of(candidates.map(shown => level_of(shown))).keys().sorted()
   var best = better(tree, is_rows, other, [], levels)
   for level in reverse levels {
@@ -168,11 +208,75 @@ fn lower(tree: Tree, take header: Header) -> Header {
   }
 }
 
-// Returns the levels that make the smaller table or, in a tie, the fewer.
+// Returns the levels that make the smaller table or, in a tie, the fewer. It skips `b` if that
+// would pass the columns' header limit.
 fn better(tree: Tree, is_rows: Bool, other: Header, a: [Int], b: [Int]) -> List<Int> {
+  if not is_rows
+      and tree.header_limit is some(limit)
+      and Header(tree, is_rows, b).thickness() > limit {
+    return copy a
+  }
+
   cost_of_a = (Header(tree, is_rows, a).area_with(other), a.size)
   cost_of_b = (Header(tree, is_rows, b).area_with(other), b.size)
   if cost_of_a <= cost_of_b { copy a } else { copy b }
+}
+
+// Takes a unit at a time from the levels, until they're within the limit.
+fn Header.squeeze(edit self, all: [Shown], limit: Int) {
+  last = all.map(shown => level_of(shown)).max() else 0
+  var sizes = List.filled(last + 1, 0), own = 0
+  for shown in all {
+    (label, level) = (shown.label, level_of(shown))
+    if shown.path.kind is :open or level == last { sizes[level] = @across[label.text].size() }
+    if level == last {
+      own = max(own, if @is_rows == @sideways.has(label.text) { label.height } else { label.width })
+    }
+  }
+
+  for _ in limit..@thickness() {
+    thickest = sizes.find_where(size => sizes.max() == size) else panic("no levels")
+    giver = if sizes[last] > own { last } else { thickest }
+    sizes[giver] -= 1
+  }
+
+  for shown in all {
+    start = sizes[..level_of(shown)].sum()
+    end = if shown.path.kind is :open { start + sizes[level_of(shown)] } else { limit }
+    @across[shown.label.text] = Span { start, end }
+  }
+}
+
+// Squeezes the header if it's over its limit, chooses its labels, and sizes its slots for them.
+fn Header.give_way(edit self, tree: Tree) -> Choices {
+  (limit, widest) = (Int(tree.header_limit else no_limit), Int(tree.label_limit else no_limit))
+  is_squeezed = @thickness() > limit
+  if is_squeezed {
+    @squeeze(depth_first(shown_in(within_label_limit(tree))), limit)
+  }
+
+  var choices = Map<Text, Choice>(), lengths = Map<Text, Int>()
+  for shown in depth_first(shown_in(tree)) {
+    label = shown.label
+    (is_sideways, thickness) = (@sideways.has(label.text), @across[label.text].size())
+    reads_across = @is_rows != is_sideways
+    var choice = choose(label, widest, no_limit)
+    if is_squeezed {
+      (width, height) = if reads_across {
+        (min(widest, thickness), no_limit)
+      } else {
+        (widest, thickness)
+      }
+
+      choice = if is_sideways { choice.cut_to(width, height) } else { choose(label, width, height) }
+    }
+
+    lengths[label.text] = if reads_across { choice.height } else { choice.width }
+    choices[label.text] = choice
+  }
+
+  if is_squeezed { @along = place_along(shown_in(tree), lengths) }
+  choices
 }
 
 // Slides a label from its usual place, a unit at a time, while that shows more of it.
@@ -197,6 +301,7 @@ fn rect(x: Span, y: Span) -> Rect {
 fn Header.view(
   self,
   tree: Tree,
+  choices: Choices,
   body_start: Int,
   window: Window,
 ) -> (List<HeadingCell>, List<Slot>) {
@@ -219,10 +324,11 @@ fn Header.view(
     (x, y) = if @is_rows { (visible_band, span) } else { (span, visible_band) }
     (whole_x, whole_y) = if @is_rows { (band, whole) } else { (whole, band) }
     is_sideways = @sideways.has(label.text)
+    choice = choices[label.text]
     (width, height) = if is_sideways {
-      (label.height, label.width)
+      (choice.height, choice.width)
     } else {
-      (label.width, label.height)
+      (choice.width, choice.height)
     }
 
     cells.push(HeadingCell {
@@ -233,7 +339,9 @@ fn Header.view(
         slide(height, tree.align_y, whole_y, y),
       ),
       is_sideways,
-      text: label.text,
+      text: choice.text,
+      form: choice.number,
+      is_cut: choice.is_cut,
       path,
     })
   }
@@ -241,12 +349,14 @@ fn Header.view(
   (cells, slots.filter(slot => slot.span.start < slot.span.end))
 }
 
-fn check_tables(seed: u32) {
+fn check_tables(seed: u32, has_limits: Bool = false) {
   var rng = random.new(seed)
   for _ in 0..3 {
-    (row_tree, column_tree) = (random_tree(edit rng), random_tree(edit rng))
-    rows = turn(row_tree, true, Header(column_tree, false, []))
-    columns = lower(column_tree, turn(column_tree, false, rows))
+    (row_tree, column_tree) = random_trees(edit rng, has_limits)
+    (sized_rows, sized_columns) = (within_label_limit(row_tree), within_label_limit(column_tree))
+    var rows = turn(sized_rows, true, Header(sized_columns, false, []))
+    var columns = lower(sized_columns, turn(sized_columns, false, rows))
+    (row_choices, column_choices) = (rows.give_way(row_tree), columns.give_way(column_tree))
     (left, top) = (rows.thickness(), columns.thickness())
 
     layout = lay_out(row_tree, column_tree)
@@ -261,8 +371,9 @@ fn check_tables(seed: u32) {
       view = layout.view(window)
       expect view.corner
         == Rect { x: 0, y: 0, width: min(left, window.width), height: min(top, window.height) }
-      expect (view.row_headings, view.rows) == rows.view(row_tree, top, window)
-      expect (view.column_headings, view.columns) == columns.view(column_tree, left, window)
+      expect (view.row_headings, view.rows) == rows.view(row_tree, row_choices, top, window)
+      expect (view.column_headings, view.columns)
+        == columns.view(column_tree, column_choices, left, window)
 
       body = view.body()
       expect body.size == view.rows.size * view.columns.size
@@ -277,6 +388,10 @@ fn check_tables(seed: u32) {
 }
 
 test "every view is exactly the one that a plain layout gives" (seed: u32) { check_tables(seed) }
+
+test "with limits too, every view is exactly the one that a plain layout gives" (seed: u32) {
+  check_tables(seed, has_limits: true)
+}
 
 test "upright wins a tie with turning all the levels together" {
   // That tie seldom changes where the search ends. With this seed, it does.

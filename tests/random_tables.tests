@@ -1,5 +1,5 @@
 // Small ragged tables, with empty labels, empty trees and every option among them.
-import crosstab { Align, Heading, Label, Layout, Subtotal, Tree, Window }
+import crosstab { Align, Form, Heading, Label, Layout, Subtotal, Tree, Window }
 import random { Rng }
 
 // Each label has a text of its own, so that a test can tell which heading a cell came from.
@@ -47,6 +47,60 @@ pub fn random_tree(edit rng: Rng) -> Tree {
     align_y: Align.all[rng.below(3)],
     turn_up_to: if rng.below(3) == 0 { rng.below(13) } else { 99 },
   }
+}
+
+pub fn change_labels(tree: Tree, change: fn(Label) -> Label) -> Tree {
+  Tree {
+    ..tree,
+    headings: change_headings(tree.headings, change),
+    total: tree.total.map(total => Subtotal { ..total, label: change(total.label) }),
+  }
+}
+
+fn change_headings(headings: [Heading], change: fn(Label) -> Label) -> List<Heading> {
+  var changed = List<Heading>()
+  for heading in headings {
+    changed.push(Heading {
+      ..heading,
+      label: change(heading.label),
+      children: change_headings(heading.children, change),
+      subtotal: heading.subtotal.map(sum => Subtotal { ..sum, label: change(sum.label) }),
+    })
+  }
+
+  changed
+}
+
+// The forms are in no order of size, and may be larger than the label itself.
+pub fn with_random_forms(edit rng: Rng, tree: Tree) -> Tree {
+  change_labels(tree, label => {
+    count = rng.below(4)
+    other_forms = List.filled_by(count, i => {
+      Form { text: "{label.text} form {i + 1}", width: rng.below(13), height: rng.below(5) }
+    })
+
+    Label { ..label, other_forms }
+  })
+}
+
+// It has other forms, and both limits, one or neither.
+pub fn random_limited_tree(edit rng: Rng) -> Tree {
+  plain = random_tree(edit rng)
+  var tree = with_random_forms(edit rng, plain)
+
+  // It takes a low limit to squeeze a column header, and a high one to let it turn.
+  highest = if rng.below(2) == 0 { 5 } else { 30 }
+  if rng.below(5) > 0 { tree.header_limit = 1 + rng.below(highest) }
+  if rng.below(2) > 0 { tree.label_limit = 1 + rng.below(12) }
+  tree
+}
+
+pub fn random_trees(edit rng: Rng, has_limits: Bool) -> (Tree, Tree) {
+  if has_limits {
+    return (random_limited_tree(edit rng), random_limited_tree(edit rng))
+  }
+
+  (random_tree(edit rng), random_tree(edit rng))
 }
 
 // It may be smaller than the headers, larger than the table, or scrolled past either end.

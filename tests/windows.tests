@@ -1,7 +1,7 @@
 // Checks scrolled windows, point by point, against the whole table.
 import crosstab { HeadingCell, Rect, View, lay_out }
 import random
-import ./random_tables { random_tree, random_window, whole_window }
+import ./random_tables { random_trees, random_window, whole_window }
 
 // Names everything in the view that covers a point.
 fn covering(view: View, x: Int, y: Int) -> List<Text> {
@@ -37,7 +37,8 @@ fn unscrolled(position: Int, window_size: Int, header: Int, scroll: Int) -> Int 
 
 test "each point of a window shows the one cell that's there in the whole table" (seed: u32) {
   var rng = random.new(seed)
-  layout = lay_out(random_tree(edit rng), random_tree(edit rng))
+  (rows, columns) = random_trees(edit rng, has_limits: each(false, true))
+  layout = lay_out(rows, columns)
   whole = layout.view(whole_window(layout))
   for _ in 0..4 {
     window = random_window(edit rng, layout)
@@ -66,15 +67,17 @@ fn check_label(cell: HeadingCell, unclipped: [HeadingCell]) {
   expect is_inside(area, cell.whole) and is_inside(label, cell.whole)
   expect is_inside(label, area) == (label.width <= area.width and label.height <= area.height)
 
-  // Scrolling changes neither a cell's size nor its label's.
+  // Scrolling changes neither a cell's size nor its label.
   same = unclipped.first_where(each => each.path == cell.path) else panic("an unknown heading")
   expect (cell.whole.width, cell.whole.height) == (same.area.width, same.area.height)
   expect (label.width, label.height) == (same.label_area.width, same.label_area.height)
+  expect (cell.text, cell.form, cell.is_cut) == (same.text, same.form, same.is_cut)
 }
 
 test "a label is always in its cell, and is visible whenever it fits" (seed: u32) {
   var rng = random.new(seed)
-  layout = lay_out(random_tree(edit rng), random_tree(edit rng))
+  (rows, columns) = random_trees(edit rng, has_limits: each(false, true))
+  layout = lay_out(rows, columns)
   whole = layout.view(whole_window(layout))
   for _ in 0..10 {
     view = layout.view(random_window(edit rng, layout))
