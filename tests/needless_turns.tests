@@ -34,11 +34,13 @@ fn turn_label(label: Label, texts: [Text]) -> Label {
 
 test "no sideways column heading makes the table taller without making it narrower" (seed: u32) {
   var rng = random.new(seed)
+  has_limit = each(false, true)
   for _ in 0..30 {
     // The more rows there are, the more it pays to turn the columns.
     row = Heading { label: Label { text: "", width: 1, height: 1 } }
     rows = Tree { headings: [row], cell_size: 1 + rng.below(200) }
-    columns = random_tree(edit rng)
+    var columns = random_tree(edit rng)
+    if has_limit { columns.header_limit = 1 + rng.below(30) }
     layout = lay_out(rows, columns)
     cells = layout.view(whole_window(layout)).column_headings
     sideways = cells.filter(cell => cell.is_sideways).map(cell => cell.text)
