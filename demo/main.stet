@@ -1,5 +1,6 @@
 // Prints sales by region and city against year and quarter: whole, scrolled, and with a group
-// collapsed by a click. Then it prints a survey, whose headings turn sideways.
+// collapsed by a click. Then it prints a survey, whose headings turn sideways, and a table whose
+// long names give way to limits.
 import crosstab { BodyCell, Heading, Layout, Subtotal, Tree, Window }
 import ./canvas { draw, measure }
 
@@ -83,6 +84,8 @@ fn show_sales() {
   show("After a click on 2025", collapsed, whole(collapsed), cell => amount(sales, cell))
 }
 
+fn made_up_count(cell: BodyCell) -> Int { (cell.row.index * 3 + cell.column.index * 7) % 10 }
+
 fn show_survey() {
   teams = leaves(["Design", "Legal", "Sales", "Support", "Finance", "Stores"])
   answers = Heading {
@@ -94,10 +97,31 @@ fn show_survey() {
     Tree { headings: teams, cell_size: 2 },
     Tree { headings: [answers], cell_size: 3, align_x: :center, align_y: :end },
   )
-  show("A survey", layout, whole(layout), cell => (cell.row.index * 3 + cell.column.index * 7) % 10)
+  show("A survey", layout, whole(layout), made_up_count)
+}
+
+fn show_limits() {
+  region = Heading {
+    label: measure("Yorkshire and the Humber", ["Yorkshire and\nthe Humber", "Yorkshire"]),
+    children: [
+      Heading { label: measure("Kingston upon Hull", ["Kingston\nupon Hull", "Hull"]) },
+      Heading { label: measure("Sutton-under-Whitestonecliffe") },
+    ],
+  }
+
+  var rows = Tree { headings: [region], cell_size: 2 }
+  kettles = Heading { label: measure("Cordless electric kettles", ["Kettles"]) }
+  var columns = Tree { headings: [kettles] + leaves(["Coffee grinders", "Mugs"]), cell_size: 6 }
+  window = Window { width: 56, height: 7 }
+  show("Long names in a narrow window", crosstab.lay_out(rows, columns), window, made_up_count)
+
+  rows.header_limit = 26
+  columns.label_limit = 12
+  show("The same, within limits", crosstab.lay_out(rows, columns), window, made_up_count)
 }
 
 fn main() {
   show_sales()
   show_survey()
+  show_limits()
 }
