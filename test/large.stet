@@ -1,6 +1,6 @@
-// Lays out and scrolls a table with a million rows, and ones that are thousands and millions of
-// levels deep. It prints how long each took.
-import crosstab { Heading, Label, Subtotal, Tree, Window }
+// Lays out and scrolls a table with a million rows, with and without limits, and ones that are
+// thousands and millions of levels deep. It prints how long each took.
+import crosstab { Form, Heading, Label, Limit, Subtotal, Tree, Window }
 
 fn label(text: Str) -> Label { Label { text, width: 8 * text.size, height: 16 } }
 
@@ -8,7 +8,12 @@ fn label(text: Str) -> Label { Label { text, width: 8 * text.size, height: 16 } 
 fn headings(count: Size, depth: Int) -> List<Heading> {
   // allow(may-not-terminate): depth counts down to 1.
   List.filled_by(count, position => {
-    name = label("Heading {position}")
+    var name = label("Heading {position}")
+    name.other_forms = [
+      Form { text: "Heading\n{position}", width: 56, height: 32 },
+      Form { text: "#{position}", width: 24, height: 16 },
+    ]
+
     if depth <= 1 { return Heading { label: name } }
     Heading {
       label: name,
@@ -22,13 +27,14 @@ fn check(holds: Bool, what: Str) {
   if not holds { panic("wrong {what}") }
 }
 
-fn million_rows() {
-  rows = Tree { headings: headings(100, 3), cell_size: 20 }
-  columns = Tree { headings: headings(100, 2), cell_size: 30 }
+fn million_rows(title: Str, header_limit: Limit? = none, label_limit: Limit? = none) {
+  rows = Tree { headings: headings(100, 3), cell_size: 20, header_limit, label_limit }
+  columns = Tree { headings: headings(100, 2), cell_size: 30, header_limit }
   start = Clock.monotonic()
   layout = crosstab.lay_out(rows, columns)
   laid_out = Clock.monotonic()
   check(layout.row_count() == 1_010_100 and layout.column_count() == 10_100, "counts")
+  check(layout.header_width() == (header_limit else 112), "header width")
 
   var cell_count = 0
   for step in 0..1000 {
@@ -41,6 +47,11 @@ fn million_rows() {
 
     check(view.rows[0].index == step * 20_011 / 20, "first row")
     check(view.columns[0].index == step * 293 / 30, "first column")
+    leaf_form = if header_limit is none { 0 } else { 2 }
+    check(
+      view.row_headings.all(cell => cell.path.kind is not :leaf or cell.form == leaf_form),
+      "forms",
+    )
     body = view.body()
     covered = body.sum(cell => cell.area.width * cell.area.height)
     check(covered == (1920 - view.corner.width) * (1080 - view.corner.height), "body area")
@@ -49,7 +60,7 @@ fn million_rows() {
 
   each_view = (Clock.monotonic() - laid_out) / 1000
   Console.print(
-    "A million rows: {laid_out - start}, then {each_view} a window of {cell_count / 1000} cells"
+    "{title}: {laid_out - start}, then {each_view} a window of {cell_count / 1000} cells"
   )
 }
 
@@ -88,11 +99,20 @@ fn deepest_rows() {
   layout = crosstab.lay_out(rows, Tree { headings: headings(3, 1), cell_size: 90 })
   path = layout.view(Window { width: 1920, height: 1080 }).rows[0].path
   check(path.kind is :collapsed and path.positions.size == depth - 1, "path")
-  Console.print("{depth} levels: {Clock.monotonic() - start}")
+  viewed = Clock.monotonic()
+  Console.print("{depth} levels: {viewed - start}")
+
+  rows.header_limit = 300
+  squeezed = crosstab.lay_out(rows, Tree { headings: headings(3, 1), cell_size: 90 })
+  check(squeezed.header_width() == 300, "squeezed header")
+  Console.print("{depth} levels, squeezed: {Clock.monotonic() - viewed}")
 }
 
 fn main() {
-  million_rows()
+  million_rows("A million rows")
+
+  // That squeezes the row header, and is just enough for every column label to turn.
+  million_rows("Within limits", header_limit: 96, label_limit: 75)
   deep_rows()
   deepest_rows()
 }
