@@ -34,7 +34,6 @@ fn million_rows(title: Str, header_limit: Limit? = none, label_limit: Limit? = n
   layout = crosstab.lay_out(rows, columns)
   laid_out = Clock.monotonic()
   check(layout.row_count() == 1_010_100 and layout.column_count() == 10_100, "counts")
-  check(layout.header_width() == (header_limit else 112), "header width")
 
   var cell_count = 0
   for step in 0..1000 {
@@ -62,6 +61,9 @@ fn million_rows(title: Str, header_limit: Limit? = none, label_limit: Limit? = n
   Console.print(
     "{title}: {laid_out - start}, then {each_view} a window of {cell_count / 1000} cells"
   )
+
+  // A value is freed after its last use, so this comes last to keep that out of the views' time.
+  check(layout.header_width() == (header_limit else 112), "header width")
 }
 
 fn deep_rows() {
