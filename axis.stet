@@ -12,7 +12,7 @@ import ./outline {
 }
 import ./placement { Placement }
 import ./sticky { is_aligned, place_label }
-import ./tree { Align, Form, HeadingPath, Length, Limit, Tree }
+import ./tree { Align, Form, HeadingPath, Length, Limit, Tree, max_length }
 import ./turning { find_smaller, has_room_to_turn, is_narrow }
 
 pub type Axis {
@@ -24,16 +24,40 @@ pub type Axis {
   turn_up_to: Length,
   header_limit: Limit?,
   label_limit: Limit?,
+  pub readonly is_squeezed: ProofOnly<Bool> = proof_only(false),
 }
   claim @placement.suits(@outline, @direction)
   claim @align_x == @outline.tree.align_x and @align_y == @outline.tree.align_y
   claim @turn_up_to == @outline.tree.turn_up_to
   claim @header_limit == @outline.tree.header_limit and @label_limit == @outline.tree.label_limit
+  claim if @is_squeezed {
+    labels_give_way(@outline, @placement, @direction)
+  } else {
+    @outline.keeps_to_label_limit()
+  }
+
+  // Turning never takes a column header over its limit, so one that's squeezed is all upright.
+  claim if @direction is :columns and @header_limit is some(limit) {
+    @placement.thickness() <= limit or not @placement.is_sideways.has(true)
+  }
+
+spec fn labels_give_way(outline: Outline, placement: Placement, direction: Direction) -> Bool {
+  placement.is_sideways.size == outline.nodes.size and every i, node in outline.nodes {
+    placement.levels.has_level_of(node)
+      and node.label.gives_way(
+        outline.entries[i].label,
+        outline.tree.label_limit,
+        placement.levels.band(node).end - placement.levels.band(node).start,
+        direction,
+        placement.is_sideways[i],
+      )
+  }
+}
 
 // Lays out a tree with every heading upright.
 pub fn Axis.new(tree: Tree, direction: Direction) -> Axis {
   claim result.direction == direction and not result.placement.is_sideways.has(true)
-  claim result.tree() == tree
+  claim result.tree() == tree and not result.is_squeezed
 
   outline = Outline(tree)
   placement = Placement(outline, direction, List.filled(outline.nodes.size, false))
@@ -51,6 +75,7 @@ pub fn Axis.new(tree: Tree, direction: Direction) -> Axis {
 
 // Turns narrow headings sideways, if that shrinks the table that this axis makes with the other.
 pub fn Axis.turn_headings(edit self, other: Axis) {
+  proved require not @is_squeezed
   claim identical(self, old self) or @area_with(other) < (old self).area_with(other)
   claim @tree() == (old self).tree()
 
@@ -75,6 +100,9 @@ pub fn Axis.turn_headings(edit self, other: Axis) {
 
 // Squeezes the header to its limit if it's over that, and has the labels give way.
 pub fn Axis.squeeze(edit self) {
+  proved require not @is_squeezed
+  claim @is_squeezed_from(old self)
+
   limit = @header_limit else return
   if @thickness() <= limit { return }
 
@@ -82,11 +110,35 @@ pub fn Axis.squeeze(edit self) {
   fits = List.filled_by(@outline.nodes.size, index => @fit_in(levels, index))
   @outline.show(fits)
   @placement = Placement.in_levels(@outline, @direction, levels, @placement.is_sideways)
+  @is_squeezed = proof_only(true)
+}
+
+// A header that's within its limit is left alone. Any other ends up exactly at its limit, with the
+// same labels sideways.
+pub spec fn Axis.is_squeezed_from(self, before: Axis) -> Bool {
+  if before.tree().header_limit is some(limit) and before.thickness() > limit {
+    @is_squeezed
+      and @thickness() == limit
+      and @tree() == before.tree()
+      and @placement.is_sideways == before.placement.is_sideways
+  } else {
+    not @is_squeezed and identical(self, before)
+  }
 }
 
 // What there's room for of a node's label, once the header is squeezed to these levels.
 fn Axis.fit_in(self, levels: Levels, index: Size) -> Fit {
   proved require index < @outline.labels.size and levels.has_level_of(@outline.nodes[index])
+  proved require not @is_squeezed
+
+  spec band = levels.band(@outline.nodes[index])
+  claim result.gives_way(
+    @outline.entries[index].label,
+    @label_limit,
+    band.end - band.start,
+    @direction,
+    @placement.is_sideways[index],
+  )
 
   node = @outline.nodes[index]
   is_sideways = @placement.is_sideways[index]
@@ -189,7 +241,8 @@ pub spec fn HeadingCell.holds_label(self) -> Bool {
     and (not @is_sideways or label.height > whole.width)
 }
 
-// The label is aligned as the tree asks, and is only turned if the tree allows that.
+// The label is aligned as the tree asks, is within its label limit, and is only turned if the tree
+// allows that.
 pub spec fn HeadingCell.obeys(self, tree: Tree) -> Bool {
   (label, whole, area) = (@label_area, @whole, @area)
   is_aligned(tree.align_x, (label.x, label.width), (whole.x, whole.width), (area.x, area.width))
@@ -200,15 +253,35 @@ pub spec fn HeadingCell.obeys(self, tree: Tree) -> Bool {
       (area.y, area.height),
     )
     and (not @is_sideways or 0 < label.width < label.height <= tree.turn_up_to)
+    and @label_width() <= (tree.label_limit else max_length)
 }
 
-// The cell has this heading's path and text, and its label has the size that the caller measured.
+// The label's size as it reads.
+pub spec fn HeadingCell.label_width(self) -> Int {
+  if @is_sideways { @label_area.height } else { @label_area.width }
+}
+
+pub spec fn HeadingCell.label_height(self) -> Int {
+  if @is_sideways { @label_area.width } else { @label_area.height }
+}
+
+// The cell has this heading's path, and the text of the form that it names. Its label has the size
+// that the caller measured for that form, or is smaller and says that it's cut.
 pub spec fn HeadingCell.shows(self, entry: Entry) -> Bool {
-  label = entry.label
+  form = entry.label.forms().get(@form) else return false
   entry.has_path(@path)
-    and @text == label.text
-    and @label_area.width == (if @is_sideways { label.height } else { label.width })
-    and @label_area.height == (if @is_sideways { label.width } else { label.height })
+    and @text == form.text
+    and @label_width() <= form.width
+    and @label_height() <= form.height
+    and @is_cut == (@label_width() != form.width or @label_height() != form.height)
+}
+
+// An upright label isn't cut while one of its forms would fit.
+pub spec fn HeadingCell.is_cut_only_at_need(self, entry: Entry, tree: Tree) -> Bool {
+  widest = min(@whole.width, tree.label_limit else max_length)
+  not @is_cut
+    or @is_sideways
+    or every form in entry.label.forms() { form.width > widest or form.height > @whole.height }
 }
 
 // The visible area is all of the cell that's inside these edges, and isn't empty.
@@ -223,7 +296,25 @@ pub spec fn HeadingCell.is_clipped_to(self, left: Int, top: Int, right: Int, bot
 // The cell shows one of the tree's visible headings, in that heading's place moved along by
 // `shift`.
 pub spec fn Axis.has_cell(self, cell: HeadingCell, shift: Int) -> Bool {
-  any entry in visible_in(@tree()) { cell.shows(entry) and @is_place_of(entry, cell.whole, shift) }
+  any entry in visible_in(@tree()) {
+    cell.shows(entry)
+      and @is_place_of(entry, cell.whole, shift)
+      and @has_label_of(entry, cell)
+      and cell.is_cut_only_at_need(entry, @tree())
+  }
+}
+
+// The cell's label has the form and the size that the limits call for, whatever the window. Its
+// cell's thickness only counts in a squeezed header.
+pub spec fn Axis.has_label_of(self, entry: Entry, cell: HeadingCell) -> Bool {
+  index = @outline.index_of(entry)
+  fit = @outline.nodes[index].label
+  thickness = if @is_squeezed { @band_of(entry).end - @band_of(entry).start } else { max_length }
+  cell.is_sideways == @placement.is_sideways[index]
+    and cell.form == fit.form
+    and cell.label_width() == fit.width
+    and cell.label_height() == fit.height
+    and fit.gives_way(entry.label, @tree().label_limit, thickness, @direction, cell.is_sideways)
 }
 
 pub spec fn Axis.is_place_of(self, entry: Entry, whole: Rect, shift: Int) -> Bool {

@@ -39,6 +39,31 @@ pub fn lay_out(rows: Tree, columns: Tree) -> Layout {
   claim never panics except [too_many_headings]
   claim result.rows.lays_out(rows) and result.columns.lays_out(columns)
 
+  claim if rows.header_limit is some(limit) { result.header_width() <= limit }
+  claim if columns.header_limit is some(limit) { result.header_height() <= limit }
+
+  spec unsqueezed = lay_out_unsqueezed(rows, columns)
+  claim result.rows.is_squeezed_from(unsqueezed.rows)
+  claim result.columns.is_squeezed_from(unsqueezed.columns)
+
+  var layout = lay_out_unsqueezed(rows, columns)
+  layout.rows.squeeze()
+  layout.columns.squeeze()
+
+  // An axis lays out its tree however it's turned or squeezed.
+  proof {
+    tree_is_laid_out(layout.rows)
+    tree_is_laid_out(layout.columns)
+  }
+
+  layout
+}
+
+// What turning saves is judged on this table, whose headers may still be over their limits.
+fn lay_out_unsqueezed(rows: Tree, columns: Tree) -> Layout {
+  claim result.rows.tree() == rows and result.columns.tree() == columns
+  claim not result.rows.is_squeezed and not result.columns.is_squeezed
+
   // The table is the one with every heading upright, or else it's smaller than that one.
   spec upright_rows = Axis(rows, :rows)
   spec upright_columns = Axis(columns, :columns)
@@ -50,15 +75,6 @@ pub fn lay_out(rows: Tree, columns: Tree) -> Layout {
   // The rows go first, because what they gain doesn't depend on the columns.
   row_axis.turn_headings(column_axis)
   column_axis.turn_headings(row_axis)
-
-  row_axis.squeeze()
-  column_axis.squeeze()
-
-  // An axis lays out its tree whichever headings are turned.
-  proof {
-    tree_is_laid_out(row_axis)
-    tree_is_laid_out(column_axis)
-  }
 
   Layout { rows: row_axis, columns: column_axis }
 }

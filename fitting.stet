@@ -63,12 +63,39 @@ pub spec fn Fit.is_cut_to(self, label: Label, width: Int, height: Int) -> Bool {
   @width == min(chosen.width, width) and @height == min(chosen.height, height)
 }
 
+// An upright label takes its first form that's within both the label limit and this thickness, and
+// a sideways one its first that's within the label limit. Either is then cut to fit both.
+pub spec fn Fit.gives_way(
+  self,
+  label: Label,
+  label_limit: Limit?,
+  thickness: Int,
+  direction: Direction,
+  is_sideways: Bool,
+) -> Bool {
+  widest = Int(label_limit else max_length)
+  reads_across = (direction is :rows) != is_sideways
+  width = if reads_across { min(widest, thickness) } else { widest }
+  height = if reads_across { max_length } else { thickness }
+  @is_cut_to(label, width, height)
+    and if is_sideways {
+      @is_first_within(label, widest, max_length)
+    } else {
+      @is_first_within(label, width, height)
+    }
+}
+
 pub fn best_fit(label: Label, room: Room) -> Fit {
   claim result.is_first_within(label, room.width, room.height)
   claim result.is_cut_to(label, room.width, room.height)
 
   var fit = Fit.whole(label)
   for index, other in label.other_forms {
+    invariant fit.form == index and fit.is_cut_to(label, max_length, max_length)
+    invariant every i in 0..index {
+      label.forms()[i].width > room.width or label.forms()[i].height > room.height
+    }
+
     if fit.width <= room.width and fit.height <= room.height { return fit }
     fit = Fit { form: index + 1, width: other.width, height: other.height }
   }

@@ -69,10 +69,29 @@ pub fn Levels.squeezed(self, limit: Limit, last_need: Length) -> Levels {
   edges[last + 1] = min(@thickness(), max(limit, edges[last] + last_need))
   if edges[last + 1] > limit {
     sizes = List.filled_by(last + 1, level => edges[level + 1] - edges[level])
-    for level, size in shrink_largest(sizes, limit) { edges[level + 1] = edges[level] + size }
+    proof sizes_add_up(edges, sizes, sizes.size)
+    shrunk = shrink_largest(sizes, limit)
+    for level, size in shrunk {
+      invariant edges.size == @edges.size
+        and edges[0] == 0
+        and edges[level] == shrunk[..level].sum()
+      invariant every a in 0..=level {
+        every b in a..=level { 0 <= edges[b] - edges[a] <= @edges[b] - @edges[a] }
+      }
+
+      edges[level + 1] = edges[level] + size
+    }
   }
 
   Levels { edges }
+}
+
+proof fn sizes_add_up(edges: [Int], sizes: [Int], count: Int) {
+  require 0 <= count <= sizes.size < edges.size
+  require every i, size in sizes { size == edges[i + 1] - edges[i] }
+  claim sizes[..count].sum() == edges[count] - edges[0]
+
+  if count > 0 { sizes_add_up(edges, sizes, count - 1) }
 }
 
 pub fn Levels.last_level(self) -> Size { @edges.size - 2 }

@@ -14,7 +14,7 @@ fn tier_of(node: Node) -> Tier {
 
 pub fn lower_header(outline: Outline, take placement: Placement) -> Placement {
   proved require placement.suits(outline, :columns)
-  claim result.suits(outline, :columns)
+  claim result.suits(outline, :columns) and result.thickness() <= (old placement).thickness()
 
   var tiers = Set<Tier>()
   for index, node in outline.nodes {

@@ -137,8 +137,17 @@ pub spec fn Node.stands_for(self, entry: Entry, parent: Entry, usual_size: Int) 
     }
 }
 
+// Each label has given way to the label limit, and to nothing else.
+pub spec fn Outline.keeps_to_label_limit(self) -> Bool {
+  widest = Int(@tree.label_limit else max_length)
+  every i, node in @nodes {
+    node.label.is_first_within(@entries[i].label, widest, max_length)
+      and node.label.is_cut_to(@entries[i].label, widest, max_length)
+  }
+}
+
 pub fn Outline.new(tree: Tree) -> Outline {
-  claim result.tree == tree
+  claim result.tree == tree and result.keeps_to_label_limit()
 
   (nodes, entries, labels) = list_visible(tree)
   cell_sizes = nodes.map(node => if node.kind is :open { 0 } else { Int(node.cell_size) })
@@ -169,7 +178,14 @@ pub fn Outline.show(edit self, fits: [Fit]) {
   claim @nodes.size == fits.size
   claim every i, node in @nodes { node == Node { ..(old @nodes)[i], label: fits[i] } }
 
-  for index, fit in fits { @nodes[index].label = fit }
+  for index, fit in fits {
+    invariant @nodes.size == fits.size
+    invariant every i, node in @nodes {
+      node == Node { ..(old @nodes)[i], label: if i < index { fits[i] } else { node.label } }
+    }
+
+    @nodes[index].label = fit
+  }
 }
 
 // The form that's shown of a node's label, before any cutting.

@@ -3,7 +3,7 @@ import ./geometry { Direction, Span }
 import ./levels { Levels }
 import ./outline { Node, Outline, max_extent, root }
 import ./spans { are_nested, assign_spans }
-import ./tree { Length, Limit }
+import ./tree { Length, Limit, Tree }
 
 pub type Placement {
   pub readonly spans: List<Span>,
@@ -15,9 +15,10 @@ pub type Placement {
 // Parents span their children, and each cell holds its label, which is turned only if it has to be.
 pub spec fn Placement.suits(self, outline: Outline, direction: Direction) -> Bool {
   are_nested(outline.nodes, @spans)
-    and can_all_turn(outline, @is_sideways)
+    and @is_sideways.size == outline.nodes.size
     and every index, node in outline.nodes {
       @holds_label(index, node, direction)
+        and (not @is_sideways[index] or can_be_sideways(node, outline.tree, direction, @levels))
         and (node.kind is :open or @spans[index].end - @spans[index].start >= node.cell_size)
     }
 }
@@ -27,6 +28,12 @@ pub spec fn can_all_turn(outline: Outline, is_chosen: [Bool]) -> Bool {
   is_chosen.size == outline.nodes.size and every index, node in outline.nodes {
     not is_chosen[index] or 0 < node.label.height < node.label.width <= outline.tree.turn_up_to
   }
+}
+
+// That stays true of a turned label, unless a squeeze leaves its cell no room at all.
+pub spec fn can_be_sideways(node: Node, tree: Tree, direction: Direction, levels: Levels) -> Bool {
+  node.label.height < node.label.width <= tree.turn_up_to
+    and (node.label.height > 0 or (direction is :rows and not levels.has_room(node, 1)))
 }
 
 pub spec fn Placement.holds_label(self, index: Int, node: Node, direction: Direction) -> Bool {
@@ -85,6 +92,21 @@ pub fn Placement.squeezed_levels(
   @levels.squeezed(limit, last_need)
 }
 
+// The label fits across its cell. It's only sideways in a row header, and if it has to be.
+pub spec fn is_fitted_to(
+  levels: Levels,
+  node: Node,
+  tree: Tree,
+  direction: Direction,
+  is_sideways: Bool,
+) -> Bool {
+  levels.has_room(node, node.label.thickness(direction, is_sideways))
+    and (not is_sideways
+      or (direction is :rows
+        and not levels.has_room(node, node.label.width)
+        and can_be_sideways(node, tree, direction, levels)))
+}
+
 // Sizes the rows or the columns for labels that have been fitted to these levels.
 pub fn Placement.in_levels(
   outline: Outline,
@@ -93,6 +115,11 @@ pub fn Placement.in_levels(
   take is_sideways: List<Bool>,
 ) -> Placement {
   proved require is_sideways.size == outline.nodes.size
+  proved require every i, node in outline.nodes {
+    is_fitted_to(levels, node, outline.tree, direction, is_sideways[i])
+  }
+
+  claim result.suits(outline, direction)
 
   nodes = outline.nodes
   lengths = List.filled_by(nodes.size, i => nodes[i].label.length(direction, is_sideways[i]))

@@ -51,6 +51,9 @@ pub fn find_smaller(
 
   claim if result is some(found) { table_area(found, other) < table_area(upright, other) }
 
+  // Turning never lowers a column header, so then every choice would pass the limit.
+  if upright.thickness() > limit { return none }
+
   var levels = List<Size>()
   for index, node in outline.nodes {
     if is_candidate[index] and levels.last() != node.level { levels.push(node.level) }
@@ -69,6 +72,8 @@ pub fn find_smaller(
 
   // Then each level is tried the other way. Upright wins a tie.
   for level in reverse levels {
+    invariant best.thickness() <= limit
+
     var changed = copy turned
     was_turned = changed.swap_remove(level)
     if not was_turned { changed.add(level) }
