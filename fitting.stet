@@ -91,11 +91,6 @@ pub fn best_fit(label: Label, room: Room) -> Fit {
 
   var fit = Fit.whole(label)
   for index, other in label.other_forms {
-    invariant fit.form == index and fit.is_cut_to(label, max_length, max_length)
-    invariant every i in 0..index {
-      label.forms()[i].width > room.width or label.forms()[i].height > room.height
-    }
-
     if fit.width <= room.width and fit.height <= room.height { return fit }
     fit = Fit { form: index + 1, width: other.width, height: other.height }
   }

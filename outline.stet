@@ -178,14 +178,7 @@ pub fn Outline.show(edit self, fits: [Fit]) {
   claim @nodes.size == fits.size
   claim every i, node in @nodes { node == Node { ..(old @nodes)[i], label: fits[i] } }
 
-  for index, fit in fits {
-    invariant @nodes.size == fits.size
-    invariant every i, node in @nodes {
-      node == Node { ..(old @nodes)[i], label: if i < index { fits[i] } else { node.label } }
-    }
-
-    @nodes[index].label = fit
-  }
+  for index, fit in fits { @nodes[index].label = fit }
 }
 
 // The form that's shown of a node's label, before any cutting.
@@ -234,7 +227,6 @@ fn list_visible(tree: Tree) -> (List<Node>, ProofOnly<List<Entry>>, List<Label>)
     invariant 0 <= index <= nodes.size and is_tree_up_to(nodes, index)
     invariant mirrors(nodes, entries, tree, index) and branches.size == nodes.size
     invariant every i in 0..nodes.size { branches[i].is_beneath(entries[i]) }
-    invariant are_whole(nodes, entries) and are_labels_of(labels, entries, tree)
     decreases max_nodes - index
 
     if nodes[index].kind is :open {

@@ -17,6 +17,7 @@ pub fn shrink_largest(sizes: [Int], limit: Limit) -> List<Int> {
   cap = lowest_cap_over(sizes, limit)
   var shrunk = List<Int>(), excess = add_capped(sizes, cap) - limit
   for at, size in sizes {
+    // Enough of the remaining sizes reach the cap for the excess to be taken from them.
     invariant shrunk.size == at and shrunk.sum() + capped_sum(sizes[at..], cap) - excess == limit
     invariant 0 <= excess <= capped_sum(sizes[at..], cap) - capped_sum(sizes[at..], cap - 1)
     invariant every i, each in shrunk { min(sizes[i], cap - 1) <= each <= min(sizes[i], cap) }
@@ -37,11 +38,11 @@ fn lowest_cap_over(sizes: [Int], limit: Limit) -> Int {
   proved require limit < sizes.sum() <= max_extent and every size in sizes { size >= 0 }
   claim result > 0 and capped_sum(sizes, result - 1) <= limit < capped_sum(sizes, result)
 
-  proof capped_sum_is_bounded(sizes, limit + 1)
   var within = 0, over = limit + 1
   while over - within > 1 {
-    invariant 0 <= within < over <= limit + 1
+    // The answer is above `within`, and no higher than `over`.
     invariant capped_sum(sizes, within) <= limit < capped_sum(sizes, over)
+    invariant 0 <= within < over <= limit + 1
     decreases over - within
 
     middle = (within + over) / 2
