@@ -45,40 +45,86 @@ fn main() {
   }
 }
 ```
-Call `lay_out` when the headings change, and `view` on every scroll. A million rows take about a second to lay out, and a full-screen view of them takes about 0.1 ms.
+Call `lay_out` when the headings change, and `view` on every scroll. A million rows take about a second to lay out, and a full-screen view of them takes about 0.1 ms, with or without limits.
 
 Very deep trees cost more. `lay_out` goes over the whole tree for each level that has a narrow heading, so 10,000 such levels take several seconds, unless `turn_up_to` is 0. Each cell in a view has its own copy of its path, so a window that shows all 10,000 levels takes gigabytes.
 
 | You pass | With |
 |-|-|
-| `Tree` | `headings`, and `cell_size`, which is the least width of a column or height of a row. Optionally a grand `total`, `align_x` and `align_y` (`:start`, `:center` or `:end`), and `turn_up_to`, the widest label that may turn sideways. |
+| `Tree` | `headings`, and `cell_size`, which is the least width of a column or height of a row. Optionally a grand `total`, `align_x` and `align_y` (`:start`, `:center` or `:end`), a `header_limit`, a `label_limit`, and `turn_up_to`, the widest label that may turn sideways. |
 | `Heading` | A `label`. Optionally `children`, `is_collapsed`, a `subtotal`, and a `cell_size` of its own. |
 | `Subtotal` | A `label`. Optionally a `side` (`:before` or `:after`), and a `cell_size` of its own. |
+| `Label` | Its `text`, `width` and `height`. Optionally `other_forms`, best first, each a `Form` with its own `text`, `width` and `height`. |
 | `Window` | `width` and `height`, which include the headers. Optionally `scroll_x` and `scroll_y`. The end is reached at `layout.width() - window.width`, and likewise for the height. |
 
 | You get | With |
 |-|-|
 | `Layout` | `view(window)`, `width()`, `height()`, `header_width()`, `header_height()`, `row_count()` and `column_count()`. |
 | `View` | The `corner`, the `row_headings` and `column_headings`, the visible `rows` and `columns`, and `body()`. Positions are measured from the window's top left. |
-| `HeadingCell` | Its visible `area`, its `whole` area, `label_area`, `is_sideways`, `text` and `path`. |
+| `HeadingCell` | Its visible `area`, its `whole` area, `label_area`, `is_sideways` and `path`. Also the number of the chosen `form`, that form's `text`, and `is_cut`. |
 | `Slot` | A row's or a column's `index`, visible `span`, `whole` span and `path`. |
 | `BodyCell` | Its visible `area`, its `whole` area, and its `row` and `column` slots. |
 | `HeadingPath` | The `positions` and `texts` of the headings that lead there, and a `kind`: `:leaf`, `:open`, `:collapsed` or `:subtotal`. A subtotal has its group's positions and texts, and the grand total has none. |
 
 To collapse or open a group on a click, find the cell where `cell.area.has(x, y)`. If its kind is `:open` or `:collapsed`, call `tree.toggle(cell.path.positions)` and lay the table out again.
 
-A level's narrow headings turn sideways together, if that reduces the table's area. One very long label can spoil that for its level, unless `turn_up_to` rules it out. In a table with many rows that nearly always pays, however tall the header gets, so set `turn_up_to` to what your window can spare, or to 0 to turn nothing. [NOTES.md](NOTES.md) has the details.
+A level's narrow headings turn sideways together, if that reduces the table's area. One very long label can spoil that for its level, unless `turn_up_to` or a limit rules it out. In a table with many rows turning nearly always pays, however tall the header gets, so set the columns' `header_limit` to what your window can spare, or `turn_up_to` to 0 to turn nothing. [NOTES.md](NOTES.md) has the details.
+
+## Keeping headers within limits
+Long names can make a header fill a small window. A tree's `header_limit` is the greatest width of the row header, or height of the column header. Its `label_limit` is the greatest width of any label, as it reads. Each runs from 1 to 2^32 - 1. Any label, even a subtotal's or a total's, can have other forms, wrapped or abbreviated, for when it doesn't fit. The label itself is form 0.
+
+```stet
+import local/crosstab { Form, Heading, Label, Tree, Window }
+
+fn main() {
+  hull = Label {
+    text: "Kingston upon Hull",
+    width: 144,
+    height: 16,
+    other_forms: [
+      Form { text: "Kingston\nupon Hull", width: 72, height: 32 },
+      Form { text: "Hull", width: 32, height: 16 },
+    ],
+  }
+
+  grinders = Label { text: "Coffee grinders", width: 120, height: 16 }
+  rows = Tree { headings: [Heading { label: hull }], cell_size: 20, header_limit: 100 }
+  columns = Tree { headings: [Heading { label: grinders }], cell_size: 60, label_limit: 80 }
+
+  // The row takes form 1, which makes it 32 high, and the column's label is cut to 80.
+  view = crosstab.lay_out(rows, columns).view(Window { width: 200, height: 60 })
+  for cell in view.row_headings + view.column_headings {
+    ending = if cell.is_cut { ", with an ellipsis" } else { "" }
+    Console.print("{cell.text}: draw form {cell.form} in {cell.label_area}{ending}")
+  }
+}
+```
+A label takes its first form that fits, or else its last, cut to fit. A cut label keeps its whole `text`, so shorten that to its `label_area` as you draw, as the demo does:
+
+```
+                         | Kettles | Coffee... | Mugs |
+-------------------------+---------+-----------+------+
+ Yorkshire  | Kingston   |       0 |         7 |    4 |
+            | upon Hull  |         |           |      |
+            |------------+---------+-----------+------+
+            | Sutton-... |       3 |         0 |    7 |
+------------+------------+---------+-----------+------+
+```
+Column headings only turn within the header limit. A header that's still over it is squeezed to exactly the limit, and a level that's left no room isn't shown. Paths always have form 0's texts, and without limits the other forms are ignored. [NOTES.md](NOTES.md) has the rules in order.
 
 ## What's proved
-These hold for every pair of trees and every window. The claims are on `lay_out`, `Layout.view` and `View.body` in [crosstab.stet](crosstab.stet), and on `Tree.toggle`. They compare the code with [entries.stet](entries.stet), which says which of a tree's headings and subtotals are visible, in what order, and with what paths.
+These hold for every pair of trees, with any limits, and every window. The claims are on `lay_out`, `lay_out_unsqueezed`, `Layout.view` and `View.body` in [crosstab.stet](crosstab.stet), and on `Tree.toggle`. They compare the code with [entries.stet](entries.stet), which says which of a tree's headings and subtotals are visible, in what order, and with what paths.
 - Each point of a header that the window shows is in exactly one heading cell, and no heading cell reaches outside its header.
 - Each visible heading of your trees has a place. An open group spans exactly its children and its subtotal, which are in order and directly beneath it. Any other heading stretches to the body.
-- Each heading cell in a view is one of those headings, with its path and its text. It's in that heading's place, shifted by the scroll position and clipped to the header.
+- Each heading cell in a view is one of those headings, with its path, which has form 0's texts, and the text of the form that it names. It's in that heading's place, shifted by the scroll position and clipped to the header.
 - Each point of the body that the window shows is in exactly one row, one column and one body cell. That cell is where its row and its column cross, both clipped and whole. The body runs from the headers to `width()` and `height()`.
 - The table has a row or a column for each visible leaf, collapsed group and subtotal. Each one in a view has the path that your tree has at its index, and is no smaller than its cell size.
 - A heading cell is beside a row, or above a column, exactly if it's on that row's or column's path.
-- A `label_area` has the size that you measured, turned if it's sideways. It's inside its whole cell, and inside the visible part whenever it fits there. It's where `align_x` and `align_y` put it, unless a step toward there would hide more of it.
-- A label is sideways only if its cell is too narrow for it upright, and it's no wider than `turn_up_to`. A table with any sideways label has a smaller area than it would with none.
+- No header is thicker than its limit, and no label is wider than the label limit. A header that's over its limit after turning ends up exactly at it, with the same labels sideways. Any other is left alone.
+- A label takes its first form that's within the label limit and, if it's upright in a squeezed header, within its cell's thickness. If none is, it takes its last. It loses just what's beyond the label limit or that thickness. None of this depends on the window.
+- `is_cut` is true exactly if a label is smaller than you measured its form, and an upright label is never cut while one of its forms would fit its cell and the label limit.
+- A `label_area` has its form's size after cutting, turned if it's sideways. It's inside its whole cell, and inside the visible part whenever it fits there. It's where `align_x` and `align_y` put it, unless a step toward there would hide more of it.
+- A label is sideways only if its cell is too narrow for it upright, and it's no wider than `turn_up_to`. Both go by its size after cutting. Before either header is squeezed, a table with any sideways label has a smaller area than it would with none.
 - `toggle` changes just the group that you name, and returns false, with nothing changed, exactly if there's no group there.
 - Every call ends, and no index, sum or division in the package can panic. `lay_out`, `view` and `body` can't run out of stack, however deep your tree is.
 
@@ -91,8 +137,9 @@ These hold for every pair of trees and every window. The claims are on `lay_out`
 ## What's only tested
 Random tables and windows are compared, field by field, with [a slow, plain layout](tests/plain_layout.tests). That and the examples cover:
 - That an axis is no longer, and a header no thicker, than it needs to be, and how spare room is shared.
-- Which headings are worth turning, the order of that search and its ties, and that turning changes no row's height.
+- How much each level gives up in a squeeze. One step of that is proved in [squeezing.stet](squeezing.stet): that the thickest give way first.
+- Which headings are worth turning and have room to, the order of that search and its ties, and that turning changes no row's height in a table without limits.
 - That no sideways heading makes the table taller without making it narrower.
 - The order of the cells and slots in a view's lists.
 
-A script lays out and views a million rows, and trees that are 3,000 and two million levels deep.
+A script lays out and views a million rows, with and without limits, and trees that are 3,000 and two million levels deep.
