@@ -51,7 +51,7 @@ pub fn find_smaller(
 
   claim if result is some(found) { table_area(found, other) < table_area(upright, other) }
 
-  // Turning never lowers a column header, so then every choice would pass the limit.
+  // Turning never lowers a column header, so it can't bring one within its limit.
   if upright.thickness() > limit { return none }
 
   var levels = List<Size>()
