@@ -2,11 +2,11 @@
 
 ## Open questions
 These were decided without the owner.
-- **How much did stretched headings add to the last level, if its own labels stayed upright only because of that room?** Just what's beyond those labels as they stand. Nothing more turns in a squeeze, so they keep their upright width until their level is the thickest.
-- **Is a choice of levels to turn skipped if it would be within the limit once its longest labels were set upright again?** Yes. Its height is judged where its area is, before that step.
+- **What if the window has less room beside the header than a pinned total takes?** It can't be shown whole without covering the header, which rule 1 forbids. It keeps its size and stays against its edge, is clipped like any other row, and hides all the rest.
+- **May a pinned total push another heading's label along?** Yes, within that heading's cell. What the total covers isn't visible, so rule 4 keeps the label clear of it. No cell moves.
 
 ## Rules that must always hold
-These hold with any limits.
+These hold with any limits, and with or without pinning.
 1. Heading cells tile the header exactly, in any window: no gap, no overlap, and nothing outside it.
 2. A parent spans exactly its visible children and its subtotal.
 3. Every body cell has one row path and one column path, and they're those of the headings beside it and above it.
@@ -18,13 +18,24 @@ These hold with any limits.
 9. A label is marked as cut exactly if it lost some size, and an upright label is never cut while one of its forms would fit.
 10. Scrolling changes neither a label's form nor whether it's cut, and paths always carry form 0's texts.
 11. Without limits, other forms change no answer.
+12. A pinned total is in sight at every scroll position from the table's start to its end, in any window that reaches past the header.
+13. Pinning moves no cell but the total's, and changes no size, form, cutting or turning.
 
 ## Limits, in order
 1. Each label takes its first form that's within the label limit. If none is, it takes its last, cut to that width. The next steps use that size, and so does `turn_up_to`.
-2. Turning is chosen. A column label may turn only if its width, plus the upright heights of the levels that its cell doesn't cover, is within the columns' header limit. The search skips each choice of levels that would pass that limit. The rows' header limit plays no part.
-3. A header that's still over its limit is squeezed to exactly the limit. First the last level gives up what stretched headings added to it, as far as needed. Then each further unit comes from whichever level is then thickest, the one furthest from the body on a tie. A level may reach 0.
+2. Turning is chosen. A column label may turn only if its width, plus the upright heights of the levels that its cell doesn't cover, is within the columns' header limit. The search skips each choice of levels that would pass that limit, even one that would be within it once its longest labels were set upright again. The rows' header limit plays no part.
+3. A header that's still over its limit is squeezed to exactly the limit. First the last level gives up what stretched headings added to it, as far as needed. That's just what's beyond its own labels as they stand, even if they stayed upright only because of that room. Then each further unit comes from whichever level is then thickest, the one furthest from the body on a tie. A level may reach 0.
 4. In a squeezed header, each upright label takes its first form that fits both the label limit and its cell's thickness, which for a stretched heading is that of all its levels. If none does, it takes its last, cut to fit both. A sideways label keeps its form, and is cut if it must be. Nothing more turns.
 5. Rows and columns are then sized for those labels, so a wrapped label can make its rows taller.
+
+## A pinned total
+This is for rows. Columns are alike, from left to right.
+- Pinning is off by default. A tree without a total ignores it, and a group's subtotal is never pinned.
+- A total that comes after the headings is shown against the window's bottom edge, whenever its own place would reach below that edge.
+- A total that comes before them is shown just beneath the column header, whenever its own place would start above there.
+- At any other time it's in its own place. So it follows the last row of a short table with no gap, and can leave the window if that's scrolled past the total's own end of the table.
+- The other rows and their headings keep their whole areas. Their visible areas stop at the total, and one that it hides altogether is left out of the view.
+- The total's heading, row and body cells move together, in both their visible and their whole areas. Each is in the view once, in the usual order, with its usual index, path and size.
 
 ## Other rules
 - The headers don't scroll away. They stay at the top and the left of the window, and take their room from it.
@@ -42,6 +53,6 @@ These hold with any limits.
 - After that, the longest sideways column labels take the width that they need to be upright from a long parent's spare room, but only if that lowers the header.
 - A label is turned only if it's wider than it's high, and has some height. A sideways label never makes its rows taller.
 - A cell that has no area, as in a level whose labels all measure 0, is left out of a view.
-- A window may be scrolled past either end, which leaves that part blank. If it's smaller than a header, it clips the header and shows no body.
+- A window may be scrolled past either end, which leaves that part blank, apart from a pinned total. If it's smaller than a header, it clips the header and shows no body.
 - A label's width and height, and a cell size, are at most 2^32 - 1. A cell size is at least 1. Both limits run from 1 to 2^32 - 1.
 - A centered label with an odd unit of room to spare has that unit after it.
