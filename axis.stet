@@ -1,6 +1,6 @@
 // The rows or the columns of a table once they're laid out, and the part of them that a window
 // shows.
-part proofs/axis
+part pinning, proofs/axis
 
 import ./entries { Entry, slots_in, top_entry, visible_in }
 import ./fitting { Fit, best_fit, usual_room }
@@ -12,7 +12,7 @@ import ./outline {
 }
 import ./placement { Placement }
 import ./sticky { is_aligned, place_label }
-import ./tree { Align, Form, HeadingPath, Length, Limit, Tree, max_length }
+import ./tree { Align, Form, HeadingPath, Length, Limit, Side, Tree, max_length }
 import ./turning { find_smaller, has_room_to_turn, is_narrow }
 
 pub type Axis {
@@ -24,12 +24,14 @@ pub type Axis {
   turn_up_to: Length,
   header_limit: Limit?,
   label_limit: Limit?,
+  pinned_side: Side?,
   pub readonly is_squeezed: ProofOnly<Bool> = proof_only(false),
 }
   claim @placement.suits(@outline, @direction)
   claim @align_x == @outline.tree.align_x and @align_y == @outline.tree.align_y
   claim @turn_up_to == @outline.tree.turn_up_to
   claim @header_limit == @outline.tree.header_limit and @label_limit == @outline.tree.label_limit
+  claim @pinned_side == @outline.tree.pinned_side()
   claim if @is_squeezed {
     labels_give_way(@outline, @placement, @direction)
   } else {
@@ -70,6 +72,7 @@ pub fn Axis.new(tree: Tree, direction: Direction) -> Axis {
     turn_up_to: tree.turn_up_to,
     header_limit: tree.header_limit,
     label_limit: tree.label_limit,
+    pinned_side: tree.pinned_side(),
   }
 }
 

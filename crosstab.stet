@@ -104,7 +104,7 @@ pub fn Layout.column_count(self) -> Size {
 }
 
 // The room for the table, including its headers, which stay at the top and the left as it scrolls.
-// Scrolling past either end just leaves part of the window blank.
+// Scrolling past either end just leaves part of the window blank, apart from a pinned total.
 pub data Window { width: Size, height: Size, scroll_x: Int = 0, scroll_y: Int = 0 }
 
 // What a window shows. Every position is measured from the window's top left corner.
@@ -207,12 +207,14 @@ pub fn Layout.view(self, window: Window) -> View {
     scroll: window.scroll_x,
   }
 
+  (upper, lower) = @rows.split(row_frame)
+  (leading, trailing) = @columns.split(column_frame)
   View {
     corner: Rect { x: 0, y: 0, width: left, height: top },
-    row_headings: @rows.heading_cells(row_frame),
-    column_headings: @columns.heading_cells(column_frame),
-    rows: @rows.slots(row_frame),
-    columns: @columns.slots(column_frame),
+    row_headings: @rows.heading_cells(upper) + @rows.heading_cells(lower),
+    column_headings: @columns.heading_cells(leading) + @columns.heading_cells(trailing),
+    rows: @rows.slots(upper) + @rows.slots(lower),
+    columns: @columns.slots(leading) + @columns.slots(trailing),
   }
 }
 

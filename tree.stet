@@ -67,6 +67,13 @@ pub data Tree {
   turn_up_to: Length = max_length,  // A wider label is never turned sideways, so 0 turns none.
   header_limit: Limit? = none,  // The greatest width of a row header, or height of a column header.
   label_limit: Limit? = none,  // The greatest width of any label, as it reads.
+  // Keeps the total in sight as the window scrolls, if there is one.
+  is_total_pinned: Bool = false,
+}
+
+// The side that the total is on, if there is one and it's pinned.
+internal fn Tree.pinned_side(self) -> Side? {
+  if @is_total_pinned { @total?.side } else { none }
 }
 
 internal fn Tree.has_limits(self) -> Bool { @header_limit is not none or @label_limit is not none }

@@ -1,0 +1,131 @@
+// Examples of pinned totals. Every label is 4 by 4.
+import crosstab {
+  Heading, HeadingPath, Label, Rect, Side, Slot, Span, Subtotal, Tree, View, Window, lay_out,
+}
+
+fn label(text: Str) -> Label { Label { text, width: 4, height: 4 } }
+
+fn leaves(texts: [Str]) -> List<Heading> { texts.map(text => Heading { label: label(text) }) }
+
+// With one column, the row header is 8 wide, the column header is 4 high and the table is 28 by 64.
+fn pinned_rows(side: Side = :after) -> Tree {
+  Tree {
+    headings: [Heading { label: label("P"), children: leaves(["a", "b", "c", "d", "e"]) }],
+    cell_size: 10,
+    total: Subtotal { label: label("Total"), side },
+    is_total_pinned: true,
+  }
+}
+
+fn one_column() -> Tree { Tree { headings: leaves(["x"]), cell_size: 20 } }
+
+fn view_of(rows: Tree, scroll_y: Int, height: Size = 34) -> View {
+  lay_out(rows, one_column()).view(Window { width: 28, height, scroll_y })
+}
+
+fn is_as_unpinned(rows: Tree, scroll_y: Int, height: Size = 34) -> Bool {
+  view_of(rows, scroll_y, height)
+    == view_of(Tree { ..rows, is_total_pinned: false }, scroll_y, height)
+}
+
+fn spans(slots: [Slot]) -> List<Text> {
+  slots.map(slot => "{slot.path.texts.last() else "Total"} {slot.span.start}..{slot.span.end}")
+}
+
+fn total_path() -> HeadingPath { HeadingPath { positions: [], texts: [], kind: :subtotal } }
+
+test "a total after the rows is held against the bottom edge, with its heading and its cells" {
+  view = view_of(pinned_rows(), 0)
+  expect spans(view.rows) == ["a 4..14", "b 14..24", "Total 24..34"]
+  expect view.rows[2].index == 5 and view.rows[2].whole == view.rows[2].span
+
+  expect view.row_headings.map(cell => cell.text) == ["P", "a", "b", "Total"]
+  (heading, cell) = (view.row_headings[3], view.body()[2])
+  expect heading.area == Rect { x: 0, y: 24, width: 8, height: 10 } == heading.whole
+  expect cell.area == Rect { x: 8, y: 24, width: 20, height: 10 } == cell.whole
+
+  layout = lay_out(pinned_rows(), one_column())
+  expect (layout.width(), layout.height(), layout.row_count()) == (28, 64, 6)
+}
+
+test "the other rows keep their places, and pass beneath the total" {
+  view = view_of(pinned_rows(), 25)
+  expect spans(view.rows) == ["c 4..9", "d 9..19", "e 19..24", "Total 24..34"]
+  expect view.rows[2].whole == Span { start: 19, end: 29 }
+}
+
+test "at the end of scrolling and past it, the total is in its own place" {
+  expect is_as_unpinned(pinned_rows(), 30) and is_as_unpinned(pinned_rows(), 35)
+  expect spans(view_of(pinned_rows(), 35).rows) == ["d 4..9", "e 9..19", "Total 19..29"]
+}
+
+test "the total stays pinned in a window that's scrolled past the start" {
+  expect spans(view_of(pinned_rows(), -15).rows) == ["a 19..24", "Total 24..34"]
+}
+
+test "in a short table the total follows the last row" {
+  expect spans(view_of(pinned_rows(), 0, height: 100).rows)[5] == "Total 54..64"
+  expect is_as_unpinned(pinned_rows(), 0, height: 100)
+
+  var collapsed = pinned_rows()
+  expect collapsed.toggle([0])
+  expect spans(view_of(collapsed, 0).rows) == ["P 4..14", "Total 14..24"]
+  expect is_as_unpinned(collapsed, 0)
+}
+
+test "a total before the rows is held beneath the column header" {
+  rows = pinned_rows(:before)
+  view = view_of(rows, 25)
+  expect spans(view.rows) == ["Total 4..14", "c 14..19", "d 19..29", "e 29..34"]
+  expect view.rows[0].index == 0
+  expect is_as_unpinned(rows, 0) and is_as_unpinned(rows, -5)
+  expect spans(view_of(rows, 100).rows) == ["Total 4..14"]
+}
+
+test "two pinned totals meet in one body cell" {
+  columns = Tree { ..pinned_rows(), headings: leaves(["x", "y", "z"]), cell_size: 20 }
+  window = Window { width: 58, height: 34, scroll_x: 5, scroll_y: 5 }
+  view = lay_out(pinned_rows(), columns).view(window)
+  expect spans(view.columns) == ["x 8..23", "y 23..38", "Total 38..58"]
+  expect view.columns[2].index == 3
+  expect spans(view.rows) == ["a 4..9", "b 9..19", "c 19..24", "Total 24..34"]
+
+  body = view.body()
+  expect body.size == 12 and body[11].area == Rect { x: 38, y: 24, width: 20, height: 10 }
+  expect body[11].row.path == total_path() and body[11].column.path == total_path()
+}
+
+test "a tree without a total ignores pinning, and a group's subtotal isn't pinned" {
+  var rows = Tree { ..pinned_rows(), total: none }
+  rows.headings[0].subtotal = Subtotal { label: label("Sum") }
+  expect spans(view_of(rows, 0).rows) == ["a 4..14", "b 14..24", "c 24..34"]
+  expect is_as_unpinned(rows, 0)
+}
+
+test "a label stays clear of the total that covers part of its cell" {
+  before = view_of(pinned_rows(:before), 25).row_headings[1]
+  expect (before.text, before.whole.y, before.area.y, before.label_area.y) == ("P", -11, 14, 14)
+
+  after = view_of(Tree { ..pinned_rows(), align_y: :end }, 0).row_headings[0]
+  expect (after.text, after.whole.height, after.area.height, after.label_area.y)
+    == ("P", 50, 20, 20)
+}
+
+test "a total that the window has too little room for is clipped, and never covers the header" {
+  (side, start) = each((Side.before, 4), (Side.after, 0))
+  view = view_of(pinned_rows(side), 25, height: 10)
+  expect spans(view.rows) == ["Total 4..10"]
+  expect view.rows[0].whole == Span { start, end: start + 10 }
+  expect view.row_headings.map(cell => cell.area) == [Rect { x: 0, y: 4, width: 8, height: 6 }]
+
+  no_room = view_of(pinned_rows(side), 25, height: each(0, 3, 4))
+  expect no_room.rows.is_empty() and no_room.row_headings.is_empty()
+}
+
+test "no scroll position is too far for a pinned total" {
+  (before, after) = (pinned_rows(:before), pinned_rows(:after))
+  expect spans(view_of(before, Int.max_value()).rows) == ["Total 4..14"]
+  expect spans(view_of(after, Int.min_value()).rows) == ["Total 24..34"]
+  expect view_of(before, Int.min_value()).rows.is_empty()
+  expect view_of(after, Int.max_value()).rows.is_empty()
+}
