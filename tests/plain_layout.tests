@@ -3,7 +3,9 @@
 import crosstab { Align, Form, HeadingCell, Label, Rect, Slot, Span, Tree, Window, lay_out }
 import random
 import ./plain_walk { Shown, shown_in }
-import ./random_tables { change_labels, random_trees, random_window, whole_window }
+import ./random_tables {
+  change_labels, random_pinned_trees, random_trees, random_window, whole_window,
+}
 
 // These are keyed by a label's text, which is unique in a random tree.
 type Sizes = Map<Text, Int>
@@ -297,6 +299,20 @@ fn rect(x: Span, y: Span) -> Rect {
   Rect { x: x.start, y: y.start, width: x.end - x.start, height: y.end - y.start }
 }
 
+fn moved(span: Span, shift: Int) -> Span {
+  Span { start: span.start + shift, end: span.end + shift }
+}
+
+// Where a pinned total is shown. It steps back from its own place until it's within its edge.
+fn Header.pinned_total(self, tree: Tree, shift: Int, body: Span) -> Span? {
+  if not tree.is_total_pinned { return none }
+  total = try tree.total
+  var span = moved(@along[total.label.text], shift)
+  while total.side is :after and span.end > body.end { span = moved(span, -1) }
+  while total.side is :before and span.start < body.start { span = moved(span, 1) }
+  span
+}
+
 // What a window shows of a header whose body cells start at `body_start`.
 fn Header.view(
   self,
@@ -311,11 +327,19 @@ fn Header.view(
     (window.width, window.height, window.scroll_x)
   }
 
+  pinned = @pinned_total(tree, body_start - scroll, Span { start: body_start, end: length })
   var cells = List<HeadingCell>(), slots = List<Slot>()
   for shown in depth_first(shown_in(tree)) {
     (label, path, shift) = (shown.label, shown.path, body_start - scroll)
-    whole = Span { start: @along[label.text].start + shift, end: @along[label.text].end + shift }
-    span = Span { start: max(whole.start, body_start), end: min(whole.end, length) }
+    own = moved(@along[label.text], shift)
+    is_total = path.positions.is_empty()
+    whole = if is_total { pinned else own } else { own }
+    var span = Span { start: max(whole.start, body_start), end: min(whole.end, length) }
+    if not is_total and pinned is some(cover) {
+      while not span.is_empty() and cover.has(span.start) { span.start += 1 }
+      while not span.is_empty() and cover.has(span.end - 1) { span.end -= 1 }
+    }
+
     if path.kind is not :open { slots.push(Slot { index: slots.size, span, whole, path }) }
 
     band = @across[label.text]
@@ -349,10 +373,15 @@ fn Header.view(
   (cells, slots.filter(slot => slot.span.start < slot.span.end))
 }
 
-fn check_tables(seed: u32, has_limits: Bool = false) {
+fn check_tables(seed: u32, has_limits: Bool = false, has_pins: Bool = false) {
   var rng = random.new(seed)
   for _ in 0..3 {
-    (row_tree, column_tree) = random_trees(edit rng, has_limits)
+    (row_tree, column_tree) = if has_pins {
+      random_pinned_trees(edit rng, has_limits)
+    } else {
+      random_trees(edit rng, has_limits)
+    }
+
     (sized_rows, sized_columns) = (within_label_limit(row_tree), within_label_limit(column_tree))
     var rows = turn(sized_rows, true, Header(sized_columns, false, []))
     var columns = lower(sized_columns, turn(sized_columns, false, rows))
@@ -391,6 +420,10 @@ test "every view is exactly the one that a plain layout gives" (seed: u32) { che
 
 test "with limits too, every view is exactly the one that a plain layout gives" (seed: u32) {
   check_tables(seed, has_limits: true)
+}
+
+test "with pinned totals too, every view is exactly the one that a plain layout gives" (seed: u32) {
+  check_tables(seed, has_limits: each(false, true), has_pins: true)
 }
 
 test "upright wins a tie with turning all the levels together" {

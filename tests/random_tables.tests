@@ -103,6 +103,20 @@ pub fn random_trees(edit rng: Rng, has_limits: Bool) -> (Tree, Tree) {
   (random_tree(edit rng), random_tree(edit rng))
 }
 
+// Usually asks for pinning, whether or not the tree ends up with a total.
+fn with_random_pin(edit rng: Rng, tree: Tree) -> Tree {
+  Tree {
+    ..tree,
+    total: tree.total else random_subtotal(edit rng, ""),
+    is_total_pinned: rng.below(5) > 0,
+  }
+}
+
+pub fn random_pinned_trees(edit rng: Rng, has_limits: Bool) -> (Tree, Tree) {
+  (rows, columns) = random_trees(edit rng, has_limits)
+  (with_random_pin(edit rng, rows), with_random_pin(edit rng, columns))
+}
+
 // It may be smaller than the headers, larger than the table, or scrolled past either end.
 pub fn random_window(edit rng: Rng, layout: Layout) -> Window {
   Window {
