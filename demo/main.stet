@@ -1,6 +1,6 @@
-// Prints sales by region and city against year and quarter: whole, scrolled, and with a group
-// collapsed by a click. Then it prints a survey, whose headings turn sideways, and a table whose
-// long names give way to limits.
+// Prints sales by region and city against year and quarter: whole, scrolled, with its total pinned,
+// and with a group collapsed by a click. Then it prints a survey, whose headings turn sideways, and
+// a table whose long names give way to limits.
 import crosstab { BodyCell, Heading, Layout, Subtotal, Tree, Window }
 import ./canvas { draw, measure }
 
@@ -74,6 +74,9 @@ fn show_sales() {
 
   window = Window { width: 46, height: 12, scroll_x: 18, scroll_y: 2 }
   show("Scrolled, with the labels still in sight", layout, window, cell => amount(sales, cell))
+
+  pinned = crosstab.lay_out(Tree { ..rows, is_total_pinned: true }, columns)
+  show("The same, with the total pinned", pinned, window, cell => amount(sales, cell))
 
   for cell in layout.view(window).column_headings {
     is_group = cell.path.kind is :open | :collapsed

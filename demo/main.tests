@@ -20,3 +20,11 @@ test "the demo shows labels that are shortened, wrapped and cut" {
   expect printed.contains("\n            | upon Hull  |")
   expect printed.contains("\n            | Sutton-... |")
 }
+
+test "the demo shows a pinned total at the bottom of a scrolled window" {
+  expect output().contains(
+    " South | Bath  |  14 |  76 |  21 |  28 |  35 |\n"
+      + "       |-------+-----+-----+-----+-----+-----+\n"
+      + " Total         | 101 | 380 | 105 | 109 | 113 |\n"
+  )
+}

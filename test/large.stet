@@ -1,6 +1,6 @@
-// Lays out and scrolls a table with a million rows, with and without limits, and ones that are
-// thousands and millions of levels deep. It prints how long each took.
-import crosstab { Form, Heading, Label, Limit, Subtotal, Tree, Window }
+// Lays out and scrolls a table with a million rows, with and without limits and pinned totals, and
+// ones that are thousands and millions of levels deep. It prints how long each took.
+import crosstab { Form, Heading, Label, Limit, Span, Subtotal, Tree, Window }
 
 fn label(text: Str) -> Label { Label { text, width: 8 * text.size, height: 16 } }
 
@@ -66,6 +66,35 @@ fn million_rows(title: Str, header_limit: Limit? = none, label_limit: Limit? = n
   check(layout.header_width() == (header_limit else 112), "header width")
 }
 
+fn million_rows_pinned() {
+  var rows = Tree { headings: headings(100, 3), cell_size: 20, is_total_pinned: true }
+  rows.total = Subtotal { label: label("Total") }
+  var columns = Tree { headings: headings(100, 2), cell_size: 30, is_total_pinned: true }
+  columns.total = Subtotal { label: label("Total"), side: :before, cell_size: 60 }
+  layout = crosstab.lay_out(rows, columns)
+
+  start = Clock.monotonic()
+  for step in 0..1000 {
+    view = layout.view(Window {
+      width: 1920,
+      height: 1080,
+      scroll_x: step * 293,
+      scroll_y: step * 20_011,
+    })
+
+    check(view.rows[0].index == step * 20_011 / 20, "first row")
+    check(view.columns[1].index == 1 + step * 293 / 30, "first scrolled column")
+    (row, column) = (view.rows[view.rows.size - 1], view.columns[0])
+    check(row.index == 1_010_100 and row.span == Span { start: 1060, end: 1080 }, "total row")
+    check(column.index == 0 and column.span.size() == 60, "total column")
+    covered = view.body().sum(cell => cell.area.width * cell.area.height)
+    check(covered == (1920 - view.corner.width) * (1080 - view.corner.height), "body area")
+  }
+
+  Console.print("With pinned totals: {(Clock.monotonic() - start) / 1000} a window")
+  check(layout.row_count() == 1_010_101 and layout.column_count() == 10_101, "counts")
+}
+
 fn deep_rows() {
   depth = 3000
   var top = Heading { label: label("Leaf") }
@@ -115,6 +144,7 @@ fn main() {
 
   // That squeezes the row header, and is just enough for every column label to turn.
   million_rows("Within limits", header_limit: 96, label_limit: 75)
+  million_rows_pinned()
   deep_rows()
   deepest_rows()
 }
