@@ -1,18 +1,19 @@
 // The rows or the columns of a table once they're laid out, and the part of them that a window
 // shows.
-part pinning, proofs/axis
+part pinning, proofs/axis, proofs/pinning
 
-import ./entries { Entry, slots_in, top_entry, visible_in }
+import ./entries { Entry, slots_in, top_entry, total_entry, visible_in }
 import ./fitting { Fit, best_fit, usual_room }
 import ./geometry { Direction, Rect, Span }
 import ./levels { Levels }
 import ./outline {
   Outline, descendants_have_nodes, entry_leads_back, is_above, is_above_if_prefix, max_extent,
-  node_is_visible, paths_differ, root, slots_are_counted, slots_are_numbered,
+  node_is_visible, paths_differ, root, root_is_above, descendants_are_beneath, slots_are_counted,
+  slots_are_numbered,
 }
 import ./placement { Placement }
 import ./sticky { is_aligned, place_label }
-import ./tree { Align, Form, HeadingPath, Length, Limit, Side, Tree, max_length }
+import ./tree { Align, Form, HeadingPath, Kind, Length, Limit, Side, Tree, max_length }
 import ./turning { find_smaller, has_room_to_turn, is_narrow }
 
 pub type Axis {
@@ -354,13 +355,32 @@ pub spec fn Slot.is_clipped_to(self, start: Int, end: Int) -> Bool {
 // A slot is exactly as long as its own heading, lies within each group on its path, and is clear of
 // every other heading.
 pub spec fn Slot.lines_up_with(self, heading: HeadingPath, start: Int, length: Int) -> Bool {
-  end = start + length
-  if heading == @path {
-    @whole.start == start and @whole.end == end
-  } else if heading.leads_to(@path) {
-    start <= @whole.start and @whole.end <= end
+  span_lines_up(@whole, @path, heading, start, start + length)
+}
+
+// The same goes for its visible part, and that of the heading.
+pub spec fn Slot.visibly_lines_up_with(
+  self,
+  heading: HeadingPath,
+  start: Int,
+  length: Int,
+) -> Bool {
+  span_lines_up(@span, @path, heading, start, start + length)
+}
+
+spec fn span_lines_up(
+  span: Span,
+  path: HeadingPath,
+  heading: HeadingPath,
+  start: Int,
+  end: Int,
+) -> Bool {
+  if heading == path {
+    span.start == start and span.end == end
+  } else if heading.leads_to(path) {
+    start <= span.start and span.end <= end
   } else {
-    @whole.end <= start or end <= @whole.start
+    span.end <= start or end <= span.start
   }
 }
 
@@ -377,7 +397,7 @@ pub spec fn Axis.has_slot(self, slot: Slot, shift: Int) -> Bool {
 }
 
 // Returns the heading cells that the frame shows, each group before its children.
-pub fn Axis.heading_cells(self, frame: Frame) -> List<HeadingCell> {
+fn Axis.frame_cells(self, frame: Frame) -> List<HeadingCell> {
   claim every cell in result { @has_cell(cell, frame.shift()) and @is_clipped(cell, frame) }
   claim every cell in result {
     cell.holds_label() and cell.keeps_label_in_sight() and cell.obeys(@tree())
@@ -455,7 +475,7 @@ fn Axis.heading_cell(self, index: Size, frame: Frame) -> HeadingCell? {
 }
 
 // Returns the slots that the frame shows, in order.
-pub fn Axis.slots(self, frame: Frame) -> List<Slot> {
+fn Axis.frame_slots(self, frame: Frame) -> List<Slot> {
   claim every slot in result {
     @has_slot(slot, frame.shift()) and slot.is_clipped_to(frame.along.start, frame.along.end)
   }

@@ -7,7 +7,7 @@ pub module
 must only panic explicitly
 must terminate
 
-import ./axis { Axis, Frame, slot_lines_up, tree_is_laid_out }
+import ./axis { Axis, Frame, Pane, slot_lines_up, total_is_in_sight, tree_is_laid_out }
 import ./entries { slots_in }
 import ./geometry
 import ./outline { too_many_headings }
@@ -120,24 +120,17 @@ pub data View {
 pub fn Layout.view(self, window: Window) -> View {
   claim never panics  // Not even by running out of stack.
 
-  // How far the window has moved the rows and the columns from where they are on their axes.
-  spec shift_y = @header_height() - window.scroll_y
-  spec shift_x = @header_width() - window.scroll_x
+  spec body_y = @row_pane(window)
+  spec body_x = @column_pane(window)
   spec corner = result.corner
 
   claim corner.x == 0 and corner.width == min(@header_width(), window.width)
   claim corner.y == 0 and corner.height == min(@header_height(), window.height)
 
-  // Each heading cell is one of the caller's visible headings, clipped to its header.
-  claim every cell in result.row_headings {
-    @rows.has_cell(cell, shift_y)
-      and cell.is_clipped_to(0, corner.height, corner.width, window.height)
-  }
-
-  claim every cell in result.column_headings {
-    @columns.has_cell(cell, shift_x)
-      and cell.is_clipped_to(corner.width, 0, window.width, corner.height)
-  }
+  // Each heading cell is one of the caller's visible headings, clipped to its header and to what a
+  // pinned total leaves of that.
+  claim every cell in result.row_headings { @rows.shows_cell(cell, body_y, 0, corner.width) }
+  claim every cell in result.column_headings { @columns.shows_cell(cell, body_x, 0, corner.height) }
 
   claim every cell in result.row_headings {
     cell.holds_label() and cell.keeps_label_in_sight() and cell.obeys(@rows.tree())
@@ -147,31 +140,48 @@ pub fn Layout.view(self, window: Window) -> View {
     cell.holds_label() and cell.keeps_label_in_sight() and cell.obeys(@columns.tree())
   }
 
-  // Each row and each column is the one that the caller's tree has at its index, clipped to the
-  // body.
-  claim every row in result.rows {
-    @rows.has_slot(row, shift_y) and row.is_clipped_to(corner.height, window.height)
-  }
+  // Each row and each column is the one that the caller's tree has at its index, clipped likewise
+  // to the body.
+  claim every row in result.rows { @rows.shows_slot(row, body_y) }
+  claim every column in result.columns { @columns.shows_slot(column, body_x) }
 
-  claim every column in result.columns {
-    @columns.has_slot(column, shift_x) and column.is_clipped_to(corner.width, window.width)
-  }
-
-  // The headings beside a row or above a column are exactly those on its path.
+  // The headings beside a row or above a column are exactly those on its path. That goes for their
+  // whole areas too, except where a pinned total lies over the others.
   claim every row in result.rows {
     every cell in result.row_headings {
-      row.lines_up_with(cell.path, cell.whole.y, cell.whole.height)
+      row.visibly_lines_up_with(cell.path, cell.area.y, cell.area.height)
+        and (row.lines_up_with(cell.path, cell.whole.y, cell.whole.height)
+          or @rows.may_overlap(row.path, cell.path, body_y))
     }
   } by {
-    slot_lines_up(@rows, row, shift_y)
+    slot_lines_up(@rows, row, body_y, corner.width)
   }
 
   claim every column in result.columns {
     every cell in result.column_headings {
-      column.lines_up_with(cell.path, cell.whole.x, cell.whole.width)
+      column.visibly_lines_up_with(cell.path, cell.area.x, cell.area.width)
+        and (column.lines_up_with(cell.path, cell.whole.x, cell.whole.width)
+          or @columns.may_overlap(column.path, cell.path, body_x))
     }
   } by {
-    slot_lines_up(@columns, column, shift_x)
+    slot_lines_up(@columns, column, body_x, corner.height)
+  }
+
+  // From the table's start to its end, as much of a pinned total is in sight as there's room for.
+  claim if @rows.tree().pins_a_total()
+      and window.height > @header_height()
+      and 0 <= window.scroll_y <= max(@height() - window.height, 0) {
+    any row in result.rows { row.is_total_in_sight(window.height - @header_height()) }
+  } by {
+    total_is_in_sight(@rows, result.rows, body_y)
+  }
+
+  claim if @columns.tree().pins_a_total()
+      and window.width > @header_width()
+      and 0 <= window.scroll_x <= max(@width() - window.width, 0) {
+    any column in result.columns { column.is_total_in_sight(window.width - @header_width()) }
+  } by {
+    total_is_in_sight(@columns, result.columns, body_x)
   }
 
   // Each header is tiled exactly, and each point of the body is in one row and one column.
@@ -207,25 +217,36 @@ pub fn Layout.view(self, window: Window) -> View {
     scroll: window.scroll_x,
   }
 
-  (upper, lower) = @rows.split(row_frame)
-  (leading, trailing) = @columns.split(column_frame)
   View {
     corner: Rect { x: 0, y: 0, width: left, height: top },
-    row_headings: @rows.heading_cells(upper) + @rows.heading_cells(lower),
-    column_headings: @columns.heading_cells(leading) + @columns.heading_cells(trailing),
-    rows: @rows.slots(upper) + @rows.slots(lower),
-    columns: @columns.slots(leading) + @columns.slots(trailing),
+    row_headings: @rows.heading_cells(row_frame),
+    column_headings: @columns.heading_cells(column_frame),
+    rows: @rows.slots(row_frame),
+    columns: @columns.slots(column_frame),
   }
 }
 
-// Whether y is in the window, below the column header, and not scrolled past either end of the
-// rows.
+// The part of the window that's below the column header, and how far it has moved the rows.
+spec fn Layout.row_pane(self, window: Window) -> Pane {
+  Pane { start: @header_height(), end: window.height, shift: @header_height() - window.scroll_y }
+}
+
+spec fn Layout.column_pane(self, window: Window) -> Pane {
+  Pane { start: @header_width(), end: window.width, shift: @header_width() - window.scroll_x }
+}
+
+// Whether y is in the window, below the column header, and either not scrolled past an end of the
+// rows or covered by their pinned total.
 pub spec fn Layout.shows_rows_at(self, window: Window, y: Int) -> Bool {
-  @header_height() <= y < window.height and @header_height() <= y + window.scroll_y < @height()
+  @header_height() <= y < window.height
+    and (@header_height() <= y + window.scroll_y < @height()
+      or @rows.is_pinned_over(@row_pane(window), y))
 }
 
 pub spec fn Layout.shows_columns_at(self, window: Window, x: Int) -> Bool {
-  @header_width() <= x < window.width and @header_width() <= x + window.scroll_x < @width()
+  @header_width() <= x < window.width
+    and (@header_width() <= x + window.scroll_x < @width()
+      or @columns.is_pinned_over(@column_pane(window), x))
 }
 
 // It borrows its row and its column from the View.

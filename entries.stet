@@ -41,6 +41,17 @@ pub spec fn top_entry(tree: Tree) -> Entry {
   }
 }
 
+pub spec fn total_entry(total: Subtotal) -> Entry {
+  Entry {
+    positions: [],
+    texts: [],
+    kind: :subtotal,
+    label: total.label,
+    cell_size: total.cell_size,
+    parts: [],
+  }
+}
+
 // The parts of the open group that has these positions and texts.
 pub spec fn parts_of(
   positions: [Int],

@@ -71,6 +71,8 @@ pub data Tree {
   is_total_pinned: Bool = false,
 }
 
+pub spec fn Tree.pins_a_total(self) -> Bool { @is_total_pinned and @total is not none }
+
 // The side that the total is on, if there is one and it's pinned.
 internal fn Tree.pinned_side(self) -> Side? {
   if @is_total_pinned { @total?.side } else { none }
@@ -88,6 +90,8 @@ pub data HeadingPath {
   texts: List<Text>,      // The labels of those headings.
   kind: Kind,
 }
+
+pub spec fn HeadingPath.is_total(self) -> Bool { @kind is :subtotal and @positions.size == 0 }
 
 // Whether the other path is this one, or goes on through the open group that this one ends at.
 pub spec fn HeadingPath.leads_to(self, other: HeadingPath) -> Bool {

@@ -26,15 +26,6 @@ proof fn node_spans_its_parts(axis: Axis, index: Int) {
     == axis.placement.spans[node.first_child..node.children_end]
 }
 
-pub proof fn slot_lines_up(axis: Axis, slot: Slot, shift: Int) {
-  require axis.has_slot(slot, shift)
-  claim every cell: HeadingCell {
-    if axis.has_cell(cell, shift) { lines_up(axis, slot, cell) }
-  } by {
-    slot_lines_up_with_cell(axis, slot, cell, shift)
-  }
-}
-
 spec fn lines_up(axis: Axis, slot: Slot, cell: HeadingCell) -> Bool {
   match axis.direction {
     :rows => slot.lines_up_with(cell.path, cell.whole.y, cell.whole.height)

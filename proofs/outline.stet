@@ -163,3 +163,28 @@ pub proof fn has_a_slot(outline: Outline, index: Int) {
     has_a_slot(outline, child)
   }
 }
+
+pub proof fn root_is_above(outline: Outline, index: Int) {
+  require 0 <= index < outline.nodes.size
+  decreases index
+  claim is_above(outline, root, index)
+
+  if index != root { root_is_above(outline, outline.nodes[index].parent) }
+}
+
+// Only the root and the total have no position, and the root isn't among these.
+pub proof fn descendants_are_beneath(outline: Outline, index: Int) {
+  require 0 <= index < outline.nodes.size
+  decreases outline.nodes.size - index
+  claim every entry in outline.entries[index].descendants() {
+    entry.kind is :subtotal or entry.positions.size > 0
+  }
+
+  spec first = outline.nodes[index].first_child
+  prove every at, part in outline.entries[index].parts {
+    (part.kind is :subtotal or part.positions.size > 0)
+      and every entry in part.descendants() { entry.kind is :subtotal or entry.positions.size > 0 }
+  } by {
+    descendants_are_beneath(outline, first + at)
+  }
+}
