@@ -20,7 +20,6 @@ proof fn total_is_at_an_end(axis: Axis) {
     spec index = axis.total_index(total.side)
     prove axis.outline.entries[index] == total_entry(total)
     entry_leads_back(axis.outline, index)
-    has_length(axis, index)
   }
 }
 
@@ -76,7 +75,6 @@ proof fn cell_is_in_its_pane(axis: Axis, cell: HeadingCell, frame: Frame, piece:
   require axis.has_cell(cell, piece.shift()) and axis.is_clipped(cell, piece)
   claim axis.shows_cell(cell, frame.pane(), frame.across.start, frame.across.end)
 
-  total_is_at_an_end(axis)
   cell_is_clear_of_total(axis, cell, piece.shift())
 }
 
@@ -119,7 +117,6 @@ proof fn slot_is_in_its_pane(axis: Axis, slot: Slot, frame: Frame, piece: Frame)
     and slot.is_clipped_to(piece.along.start, piece.along.end)
   claim axis.shows_slot(slot, frame.pane())
 
-  total_is_at_an_end(axis)
   others_are_clear_of_total(axis, slots_in(axis.tree())[slot.index])
 }
 
