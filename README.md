@@ -45,13 +45,13 @@ fn main() {
   }
 }
 ```
-Call `lay_out` when the headings change, and `view` on every scroll. A million rows take about a second to lay out, and a full-screen view of them takes about 0.1 ms, with or without limits.
+Call `lay_out` when the headings change, and `view` on every scroll. A million rows take about a second to lay out, and a full-screen view of them takes about 0.1 ms, with or without limits or pinning.
 
 Very deep trees cost more. `lay_out` goes over the whole tree for each level that has a narrow heading, so 10,000 such levels take several seconds, unless `turn_up_to` is 0. Each cell in a view has its own copy of its path, so a window that shows all 10,000 levels takes gigabytes.
 
 | You pass | With |
 |-|-|
-| `Tree` | `headings`, and `cell_size`, which is the least width of a column or height of a row. Optionally a grand `total`, `align_x` and `align_y` (`:start`, `:center` or `:end`), a `header_limit`, a `label_limit`, and `turn_up_to`, the widest label that may turn sideways. |
+| `Tree` | `headings`, and `cell_size`, which is the least width of a column or height of a row. Optionally a grand `total`, `is_total_pinned`, `align_x` and `align_y` (`:start`, `:center` or `:end`), a `header_limit`, a `label_limit`, and `turn_up_to`, the widest label that may turn sideways. |
 | `Heading` | A `label`. Optionally `children`, `is_collapsed`, a `subtotal`, and a `cell_size` of its own. |
 | `Subtotal` | A `label`. Optionally a `side` (`:before` or `:after`), and a `cell_size` of its own. |
 | `Label` | Its `text`, `width` and `height`. Optionally `other_forms`, best first, each a `Form` with its own `text`, `width` and `height`. |
@@ -112,14 +112,53 @@ A label takes its first form that fits, or else its last, cut to fit. A cut labe
 ```
 Column headings only turn within the header limit. A header that's still over it is squeezed to exactly the limit, and a level that's left no room isn't shown. Paths always have form 0's texts, and without limits the other forms are ignored. [NOTES.md](NOTES.md) has the rules in order.
 
+## Pinning the total
+Set a tree's `is_total_pinned` to keep its grand total in sight, for the rows, the columns or both. A tree without a total ignores it, and a group's subtotal is never pinned.
+
+```stet
+import local/crosstab { Heading, Label, Subtotal, Tree, Window }
+
+fn label(text: Str) -> Label { Label { text, width: 8 * text.size, height: 16 } }
+
+fn main() {
+  stores = List.filled_by(1600, i => Heading { label: label("Store {i}") })
+  total = Subtotal { label: label("Total") }
+  rows = Tree { headings: stores, cell_size: 20, total, is_total_pinned: true }
+  columns = Tree { headings: [Heading { label: label("Sales") }], cell_size: 60 }
+
+  // The last row in view is the total, at 80 to 100.
+  view = crosstab.lay_out(rows, columns).view(Window { width: 200, height: 100, scroll_y: 500 })
+  for row in view.rows { Console.print("Row {row.index}: {row.span}") }
+}
+```
+A total that comes after the rows is held against the window's bottom edge, and one that comes before them just beneath the column header, whenever its own place would pass that edge. At any other time it's in its own place. Columns are alike, from left to right. Here's the demo's scrolled window, with the total pinned:
+
+```
+               | 2025      |            2026
+               |-----------+------------------
+               | Q4  | Sum | Q1  | Q2  | Q3  |
+---------------+-----+-----+-----+-----+-----+
+ North | York  |  20 |  69 |  27 |  34 |  10 |
+       |-------+-----+-----+-----+-----+-----+
+       | Sum   |  46 | 131 |  60 |  43 |  26 |
+-------+-------+-----+-----+-----+-----+-----+
+ South | Bath  |  14 |  76 |  21 |  28 |  35 |
+       |-------+-----+-----+-----+-----+-----+
+ Total         | 101 | 380 | 105 | 109 | 113 |
+---------------+-----+-----+-----+-----+-----+
+```
+Draw and handle clicks as you would without it. The total's visible and whole areas say where it's now shown. The other rows keep their whole areas, and their visible ones stop at the total, so no two visible areas overlap. If the window has too little room for the total, it's clipped.
+
 ## What's proved
-These hold for every pair of trees, with any limits, and every window. The claims are on `lay_out`, `lay_out_unsqueezed`, `Layout.view` and `View.body` in [crosstab.stet](crosstab.stet), and on `Tree.toggle`. They compare the code with [entries.stet](entries.stet), which says which of a tree's headings and subtotals are visible, in what order, and with what paths.
+These hold for every pair of trees, with any limits, pinned or not, and every window. The claims are on `lay_out`, `lay_out_unsqueezed`, `Layout.view` and `View.body` in [crosstab.stet](crosstab.stet), and on `Tree.toggle`. They compare the code with [entries.stet](entries.stet), which says which of a tree's headings and subtotals are visible, in what order, and with what paths.
 - Each point of a header that the window shows is in exactly one heading cell, and no heading cell reaches outside its header.
 - Each visible heading of your trees has a place. An open group spans exactly its children and its subtotal, which are in order and directly beneath it. Any other heading stretches to the body.
-- Each heading cell in a view is one of those headings, with its path, which has form 0's texts, and the text of the form that it names. It's in that heading's place, shifted by the scroll position and clipped to the header.
+- Each heading cell in a view is one of those headings, with its path, which has form 0's texts, and the text of the form that it names. It's in that heading's place, shifted by the scroll position and clipped to the header, apart from what pinning changes.
 - Each point of the body that the window shows is in exactly one row, one column and one body cell. That cell is where its row and its column cross, both clipped and whole. The body runs from the headers to `width()` and `height()`.
 - The table has a row or a column for each visible leaf, collapsed group and subtotal. Each one in a view has the path that your tree has at its index, and is no smaller than its cell size.
-- A heading cell is beside a row, or above a column, exactly if it's on that row's or column's path.
+- A heading cell is beside a row, or above a column, exactly if it's on that row's or column's path. That goes for their visible areas, and for their whole ones except where a pinned total lies over the rest.
+- A pinned total's heading and its row or column are moved just far enough not to pass their edge of the body, and keep their size. Every other heading, row and column is in its place in the layout, and loses just what the total covers. A tree that doesn't ask for pinning, or has no total, just scrolls.
+- In a window that reaches past the header, a pinned total's row or column is in sight at every scroll position from the table's start to its end. It's wholly visible, or else fills all the room that there is.
 - No header is thicker than its limit, and no label is wider than the label limit. A header that's over its limit after turning ends up exactly at it, with the same labels sideways. Any other is left alone.
 - A label takes its first form that's within the label limit and, if it's upright in a squeezed header, within its cell's thickness. If none is, it takes its last. It loses just what's beyond the label limit or that thickness. None of this depends on the window.
 - `is_cut` is true exactly if a label is smaller than you measured its form, and an upright label is never cut while one of its forms would fit its cell and the label limit.
@@ -140,6 +179,7 @@ Random tables and windows are compared, field by field, with [a slow, plain layo
 - How much each level gives up in a squeeze. One step of that is proved in [squeezing.stet](squeezing.stet): that the thickest give way first.
 - Which headings are worth turning and have room to, the order of that search and its ties, and that turning changes no row's height in a table without limits.
 - That no sideways heading makes the table taller without making it narrower.
+- That asking for pinning leaves the layout itself as it was: its sizes and places, and each label's form, cutting and turning.
 - The order of the cells and slots in a view's lists.
 
-A script lays out and views a million rows, with and without limits, and trees that are 3,000 and two million levels deep.
+A script lays out and views a million rows, with and without limits and pinned totals, and trees that are 3,000 and two million levels deep.
