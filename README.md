@@ -150,35 +150,57 @@ A total that comes after the rows is held against the window's bottom edge, and 
 Draw and handle clicks as you would without it. The total's visible and whole areas say where it's now shown. The other rows keep their whole areas, and their visible ones stop at the total, so no two visible areas overlap. If the window has too little room for the total, it's clipped.
 
 ## What's proved
-These hold for every pair of trees, with any limits, pinned or not, and every window. The claims are on `lay_out`, `lay_out_unsqueezed`, `Layout.view` and `View.body` in [crosstab.stet](crosstab.stet), and on `Tree.toggle`. They compare the code with [entries.stet](entries.stet), which says which of a tree's headings and subtotals are visible, in what order, and with what paths.
-- Each point of a header that the window shows is in exactly one heading cell, and no heading cell reaches outside its header.
-- Each visible heading of your trees has a place. An open group spans exactly its children and its subtotal, which are in order and directly beneath it. Any other heading stretches to the body.
-- Each heading cell in a view is one of those headings, with its path, which has form 0's texts, and the text of the form that it names. It's in that heading's place, shifted by the scroll position and clipped to the header, apart from what pinning changes.
-- Each point of the body that the window shows is in exactly one row, one column and one body cell. That cell is where its row and its column cross, both clipped and whole. The body runs from the headers to `width()` and `height()`.
-- The table has a row or a column for each visible leaf, collapsed group and subtotal. Each one in a view has the path that your tree has at its index, and is no smaller than its cell size.
-- A heading cell is beside a row, or above a column, exactly if it's on that row's or column's path. That goes for their visible areas, and for their whole ones except where a pinned total lies over the rest.
-- A pinned total's heading and its row or column are moved just far enough not to pass their edge of the body, and keep their size. Every other heading, row and column is in its place in the layout, and loses just what the total covers. A tree that doesn't ask for pinning, or has no total, just scrolls.
-- In a window that reaches past the header, a pinned total's row or column is in sight at every scroll position from the table's start to its end. It's wholly visible, or else fills all the room that there is.
-- No header is thicker than its limit, and no label is wider than the label limit. A header that's over its limit after turning ends up exactly at it, with the same labels sideways. Any other is left alone.
-- A label takes its first form that's within the label limit and, if it's upright in a squeezed header, within its cell's thickness. If none is, it takes its last. It loses just what's beyond the label limit or that thickness. None of this depends on the window.
-- `is_cut` is true exactly if a label is smaller than you measured its form, and an upright label is never cut while one of its forms would fit its cell and the label limit.
-- A `label_area` has its form's size after cutting, turned if it's sideways. It's inside its whole cell, and inside the visible part whenever it fits there. It's where `align_x` and `align_y` put it, unless a step toward there would hide more of it.
-- A label is sideways only if its cell is too narrow for it upright, and it's no wider than `turn_up_to`. Both go by its size after cutting. Before either header is squeezed, a table with any sideways label has a smaller area than it would with none.
-- `toggle` changes just the group that you name, and returns false, with nothing changed, exactly if there's no group there.
-- Every call ends, and no index, sum or division in the package can panic. `lay_out`, `view` and `body` can't run out of stack, however deep your tree is.
+These hold for every pair of trees and every window, with any limits, pinned or not. What's said of rows goes for columns too. A *visible* heading is one that isn't inside a collapsed group, and subtotals and totals count as headings.
+
+**Headings**
+- Each point of a header that the window shows is in exactly one heading cell, and no cell's visible area reaches outside its header.
+- Each visible heading has a place in the layout. An open group spans exactly its children and its subtotal, which are in order and in the next level. Any other heading stretches to the body.
+- Each heading cell in a view is one of your visible headings. It has that heading's path, with form 0's texts, and the text of its chosen form.
+- Unless it's a pinned total, a heading cell is in its heading's place, shifted by the scroll position. A place with no area gets no cell.
+
+**Rows and body cells**
+- There's a row for each visible leaf, collapsed group and subtotal. A row in a view has the path that your tree has at its index, and its whole span is at least its cell size.
+- A heading cell is beside a row exactly if it's on that row's path. That goes for their visible areas, and for their whole ones unless a pinned total lies over them.
+- The body runs from the headers to `width()` and `height()`. Each point of it that the window shows is in exactly one row, one column and one body cell, which is where those two cross.
+
+**Labels**
+- A `label_area` has the size of the chosen form, after any cutting and turning. It's inside its whole cell, and inside the visible part whenever it fits there.
+- A label is where `align_x` and `align_y` put it, or as near as it can be without more of it being hidden.
+- A label is sideways only if its cell is too narrow for it upright, and it's no wider than `turn_up_to`. Both go by its size after cutting.
+- If any label is sideways, the table has a smaller area than it would with none. That's judged before either header is squeezed to its limit.
+
+**Limits**
+- No header is thicker than its limit, and no label is wider than the label limit.
+- A header that's over its limit after turning is squeezed to exactly that limit, with the same labels sideways. Any other header is left alone.
+- A label takes its first form that's within the label limit, or else its last. For an upright label in a squeezed header, the form also has to fit across its cell.
+- A label is cut only as far as the label limit or a squeezed cell calls for, and never while it's upright and one of its forms would fit. `is_cut` is true exactly if it's smaller than you measured its form.
+- The window never changes a label's form or its cutting.
+
+**Pinning**
+- A pinned total's heading and row move just far enough not to pass their edge of the body, and keep their size.
+- Every other heading and row stays in its place in the layout, and loses from sight just what the total covers. Without a pinned total, everything just scrolls.
+- If the window reaches past the header, a pinned total is in sight at every scroll position from the table's start to its end. It's wholly visible, or else it fills all the room and hides every other row.
+
+**Calls**
+- `toggle` changes just the group that you name. It returns false, with nothing changed, exactly if there's no group there.
+- Every call ends, and none panics except as the next section says. `lay_out`, `view` and `body` can't run out of stack, however deep your tree is.
+
+The claims are on `lay_out`, `lay_out_unsqueezed`, `Layout.view` and `View.body` in [crosstab.stet](crosstab.stet), and on `Tree.toggle`. They compare the code with [entries.stet](entries.stet), which says which headings are visible, in what order, and with what paths.
 
 ## Where the proofs stop
-- `lay_out` panics if a tree shows a billion headings and subtotals or more. That's checked on every call, and no test is large enough to reach it.
+- The proofs take your numbers to be in range. One that isn't, such as a negative window size, or a cell size or a limit of 0, panics in your own code as you build the value.
+- `lay_out` panics if a tree shows a billion headings or more. That's checked on every call, and no test is large enough to reach it.
 - A call can still run out of memory.
 - `toggle` calls itself for each position. That it doesn't run out of stack is only tested, in a native build.
-- If you build a `Span`, a `Rect` or a `Slot` yourself, its sizes and edges have to fit in an Int. `Span.size`, `Rect.of`, `x_span`, `y_span` and `Slot` check that as they run, unless your code proves it.
+- If you build a `Span`, a `Rect` or a `Slot` yourself, its sizes and edges have to fit in an Int. `Span.size`, `Rect.of`, `x_span`, `y_span` and `Slot` panic if they don't.
 
 ## What's only tested
 Random tables and windows are compared, field by field, with [a slow, plain layout](tests/plain_layout.tests). That and the examples cover:
-- That an axis is no longer, and a header no thicker, than it needs to be, and how spare room is shared.
+- That rows, columns and headers are no larger than they need to be, and how a long parent's spare room is shared.
 - How much each level gives up in a squeeze. One step of that is proved in [squeezing.stet](squeezing.stet): that the thickest give way first.
-- Which headings are worth turning and have room to, the order of that search and its ties, and that turning changes no row's height in a table without limits.
-- That no sideways heading makes the table taller without making it narrower.
+- Which headings turn. The proofs would allow a table in which none ever did.
+- That turning changes no row's height in a table without limits.
+- That no sideways column heading makes the table taller without making it narrower.
 - That asking for pinning leaves the layout itself as it was: its sizes and places, and each label's form, cutting and turning.
 - The order of the cells and slots in a view's lists.
 
