@@ -184,6 +184,10 @@ pub fn Layout.view(self, window: Window) -> View {
     total_is_in_sight(@columns, result.columns, body_x)
   }
 
+  // Each row and each column is in sight at some scroll position from the table's start to its end.
+  claim if window.height > @header_height() { @rows.shows_each_in_turn(result.rows, body_y) }
+  claim if window.width > @header_width() { @columns.shows_each_in_turn(result.columns, body_x) }
+
   // Each header is tiled exactly, and each point of the body is in one row and one column.
   claim every x: Int, y: Int {
     result.row_headings.count(cell => cell.area.covers(x, y))

@@ -70,6 +70,24 @@ pub spec fn Slot.is_total_in_sight(self, room: Int) -> Bool {
   @path.is_total() and @span.end - @span.start == min(@whole.end - @whole.start, room)
 }
 
+// Each leaf, collapsed group and subtotal is among the slots if the body is scrolled to it.
+pub spec fn Axis.shows_each_in_turn(self, slots: [Slot], body: Pane) -> Bool {
+  every entry in visible_in(@tree()) {
+    entry.kind is :open
+      or body.start - body.shift != @scroll_to(entry, body.end - body.start)
+      or any slot in slots { entry.has_path(slot.path) }
+  }
+}
+
+// Brings a heading toward the edge that has no pinned total, without scrolling past either end.
+spec fn Axis.scroll_to(self, entry: Entry, room: Int) -> Int {
+  claim 0 <= result <= max(@length() - room, 0)
+
+  span = @span_of(entry)
+  at_edge = if @tree().pinned_side() == :before { span.end - room } else { span.start }
+  max(min(at_edge, @length() - room), 0)
+}
+
 spec fn Axis.shows_at(self, frame: Frame, along: Int) -> Bool {
   frame.shows(along, @length()) or (frame.along.has(along) and @is_pinned_over(frame.pane(), along))
 }

@@ -28,6 +28,27 @@ test "a pinned total is in sight at every scroll position from the start to the 
   }
 }
 
+test "every row and column can be scrolled into sight, pinned or not" (seed: u32) {
+  var rng = random.new(seed)
+  (rows, columns) = random_pinned_trees(edit rng, has_limits: each(false, true))
+  layout = lay_out(rows, columns)
+  room = 1 + rng.below(25)
+  window = Window { width: layout.header_width() + room, height: layout.header_height() + room }
+
+  var seen_rows = Set<Int>(), seen_columns = Set<Int>()
+  for scroll_y in 0..=max(layout.height() - window.height, 0) {
+    for row in layout.view(Window { ..window, scroll_y }).rows { seen_rows.add(row.index) }
+  }
+
+  for scroll_x in 0..=max(layout.width() - window.width, 0) {
+    for column in layout.view(Window { ..window, scroll_x }).columns {
+      seen_columns.add(column.index)
+    }
+  }
+
+  expect (seen_rows.size, seen_columns.size) == (layout.row_count(), layout.column_count())
+}
+
 // Wherever the total isn't, the window shows the slot that it would without a pin.
 fn check_slots(tree: Tree, pinned: [Slot], plain: [Slot], window_size: Int) {
   for at in -1..=window_size {
