@@ -1,10 +1,5 @@
 # Notes
 
-## Open questions
-These were decided without the owner.
-- **What if the window has less room beside the header than a pinned total takes?** It can't be shown whole without covering the header, which rule 1 forbids. It keeps its size and stays against its edge, is clipped like any other row, and hides all the rest.
-- **May a pinned total push another heading's label along?** Yes, within that heading's cell. What the total covers isn't visible, so rule 4 keeps the label clear of it. No cell moves.
-
 ## Rules that must always hold
 These hold with any limits, and with or without pinning.
 1. Heading cells tile the header exactly, in any window: no gap, no overlap, and nothing outside it.
@@ -18,8 +13,9 @@ These hold with any limits, and with or without pinning.
 9. A label is marked as cut exactly if it lost some size, and an upright label is never cut while one of its forms would fit.
 10. Scrolling changes neither a label's form nor whether it's cut, and paths always carry form 0's texts.
 11. Without limits, other forms change no answer.
-12. A pinned total is in sight at every scroll position from the table's start to its end, in any window that reaches past the header.
+12. A total that's pinned in a window is wholly in sight at every scroll position from the table's start to its end.
 13. Pinning moves no cell but the total's, and changes no size, form, cutting or turning.
+14. In any window that reaches past both headers, every row and column can be scrolled into sight.
 
 ## Limits, in order
 1. Each label takes its first form that's within the label limit. If none is, it takes its last, cut to that width. The next steps use that size, and so does `turn_up_to`.
@@ -31,10 +27,11 @@ These hold with any limits, and with or without pinning.
 ## A pinned total
 This is for rows. Columns are alike, from left to right.
 - Pinning is off by default. A tree without a total ignores it, and a group's subtotal is never pinned.
+- A total is pinned only in a window where it takes at most half of the room beyond the header. In any other, its axis is shown as without pinning.
 - A total that comes after the headings is shown against the window's bottom edge, whenever its own place would reach below that edge.
 - A total that comes before them is shown just beneath the column header, whenever its own place would start above there.
 - At any other time it's in its own place. So it follows the last row of a short table with no gap, and can leave the window if that's scrolled past the total's own end of the table.
-- The other rows and their headings keep their whole areas. Their visible areas stop at the total, and one that it hides altogether is left out of the view.
+- The other rows and their headings keep their whole areas. Their visible areas stop at the total, and one that it hides altogether is left out of the view. A label slides within its cell to stay clear of it.
 - The total's heading, row and body cells move together, in both their visible and their whole areas. Each is in the view once, in the usual order, with its usual index, path and size.
 
 ## Other rules

@@ -147,7 +147,9 @@ A total that comes after the rows is held against the window's bottom edge, and 
  Total         | 101 | 380 | 105 | 109 | 113 |
 ---------------+-----+-----+-----+-----+-----+
 ```
-Draw and handle clicks as you would without it. The total's visible and whole areas say where it's now shown. The other rows keep their whole areas, and their visible ones stop at the total, so no two visible areas overlap. If the window has too little room for the total, it's clipped.
+Draw and handle clicks as you would without it. The total's visible and whole areas say where it's now shown. The other rows keep their whole areas, and their visible ones stop at the total, so no two visible areas overlap.
+
+A total is only pinned in a window where it takes at most half of the room beyond the header. In any other, it scrolls with the rest.
 
 ## What's proved
 These hold for every pair of trees and every window, with any limits, pinned or not. What's said of rows goes for columns too. A *visible* heading is one that isn't inside a collapsed group, and subtotals and totals count as headings.
@@ -177,9 +179,11 @@ These hold for every pair of trees and every window, with any limits, pinned or 
 - The window never changes a label's form or its cutting.
 
 **Pinning**
+- A total is pinned exactly if you ask for that and it takes at most half of the room beyond the header.
 - A pinned total's heading and row move just far enough not to pass their edge of the body, and keep their size.
 - Every other heading and row stays in its place in the layout, and loses from sight just what the total covers. Without a pinned total, everything just scrolls.
-- If the window reaches past the header, a pinned total is in sight at every scroll position from the table's start to its end. It's wholly visible, or else it fills all the room and hides every other row.
+- A total that's pinned in a window is wholly in sight at every scroll position from the table's start to its end.
+- If the window reaches past the header, each row is in sight at some scroll position in that range, whether or not a total is pinned.
 
 **Calls**
 - `toggle` changes just the group that you name. It returns false, with nothing changed, exactly if there's no group there.

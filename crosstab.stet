@@ -7,7 +7,9 @@ pub module
 must only panic explicitly
 must terminate
 
-import ./axis { Axis, Frame, Pane, slot_lines_up, total_is_in_sight, tree_is_laid_out }
+import ./axis {
+  Axis, Frame, Pane, each_is_shown_in_turn, slot_lines_up, total_is_in_sight, tree_is_laid_out,
+}
 import ./entries { slots_in }
 import ./geometry
 import ./outline { too_many_headings }
@@ -167,26 +169,31 @@ pub fn Layout.view(self, window: Window) -> View {
     slot_lines_up(@columns, column, body_x, corner.height)
   }
 
-  // From the table's start to its end, as much of a pinned total is in sight as there's room for.
-  claim if @rows.tree().pins_a_total()
-      and window.height > @header_height()
+  // From the table's start to its end, a total that's pinned in this window is wholly in sight.
+  claim if @rows.is_pinned_in(body_y)
       and 0 <= window.scroll_y <= max(@height() - window.height, 0) {
-    any row in result.rows { row.is_total_in_sight(window.height - @header_height()) }
+    any row in result.rows { row.is_whole_total() }
   } by {
     total_is_in_sight(@rows, result.rows, body_y)
   }
 
-  claim if @columns.tree().pins_a_total()
-      and window.width > @header_width()
+  claim if @columns.is_pinned_in(body_x)
       and 0 <= window.scroll_x <= max(@width() - window.width, 0) {
-    any column in result.columns { column.is_total_in_sight(window.width - @header_width()) }
+    any column in result.columns { column.is_whole_total() }
   } by {
     total_is_in_sight(@columns, result.columns, body_x)
   }
 
   // Each row and each column is in sight at some scroll position from the table's start to its end.
-  claim if window.height > @header_height() { @rows.shows_each_in_turn(result.rows, body_y) }
-  claim if window.width > @header_width() { @columns.shows_each_in_turn(result.columns, body_x) }
+  claim if window.height > @header_height() { @rows.shows_each_in_turn(result.rows, body_y) } by {
+    each_is_shown_in_turn(@rows, result.rows, body_y)
+  }
+
+  claim if window.width > @header_width() {
+    @columns.shows_each_in_turn(result.columns, body_x)
+  } by {
+    each_is_shown_in_turn(@columns, result.columns, body_x)
+  }
 
   // Each header is tiled exactly, and each point of the body is in one row and one column.
   claim every x: Int, y: Int {

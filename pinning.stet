@@ -14,11 +14,16 @@ spec fn Axis.total_span(self) -> Span {
   @span_of(total_entry(total))
 }
 
+// A total is only pinned where it takes at most half of the body.
+pub spec fn Axis.is_pinned_in(self, body: Pane) -> Bool {
+  @tree().pins_a_total() and 2 * (@total_span().end - @total_span().start) <= body.end - body.start
+}
+
 // How far the total is shown from its own place. If it's pinned, that's just far enough for it not
 // to pass the edge of the body on its side.
 pub spec fn Axis.pin_offset(self, body: Pane) -> Int {
   total = @tree().total else return 0
-  if not @tree().is_total_pinned { return 0 }
+  if not @is_pinned_in(body) { return 0 }
   match total.side {
     :before => max(body.start - (@total_span().start + body.shift), 0)
     :after => min(body.end - (@total_span().end + body.shift), 0)
@@ -65,10 +70,7 @@ pub spec fn Axis.may_overlap(self, a: HeadingPath, b: HeadingPath, body: Pane) -
   @pin_offset(body) != 0 and a.is_total() != b.is_total()
 }
 
-// The slot is the total's, and is wholly visible or else fills the room that there is.
-pub spec fn Slot.is_total_in_sight(self, room: Int) -> Bool {
-  @path.is_total() and @span.end - @span.start == min(@whole.end - @whole.start, room)
-}
+pub spec fn Slot.is_whole_total(self) -> Bool { @path.is_total() and @span == @whole }
 
 // Each leaf, collapsed group and subtotal is among the slots if the body is scrolled to it.
 pub spec fn Axis.shows_each_in_turn(self, slots: [Slot], body: Pane) -> Bool {
@@ -161,19 +163,21 @@ fn Axis.split(self, frame: Frame) -> (Frame, Frame) {
 
   proof total_is_at_an_end(self)
   (start, end) = (frame.along.start, frame.along.end)
-  match @pinned_side {
-    some(:before) if frame.scroll > 0 => {
-      size = min(@total_size(:before), end - start)
+  if @pinned_side is some(side) {
+    size = @total_size(side)
+    if size <= (end - start) / 2 {
+      if side is :before and frame.scroll > 0 {
+        // Nothing lies past the axis's end, and a position out there may be too large to add to.
+        return frame.cut_at(start + size, 0, min(frame.scroll, @length()) + size)
+      }
 
-      // Nothing lies past the axis's end, and a position out there may be too large to add to.
-      frame.cut_at(start + size, 0, min(frame.scroll, @length()) + size)
+      if side is :after and frame.scroll < @length() - (end - start) {
+        return frame.cut_at(end - size, frame.scroll, @length() - size)
+      }
     }
-    some(:after) if frame.scroll < @length() - (end - start) => {
-      size = min(@total_size(:after), end - start)
-      frame.cut_at(end - size, frame.scroll, @length() - size)
-    }
-    else => frame.cut_at(end, frame.scroll, frame.scroll)
   }
+
+  frame.cut_at(end, frame.scroll, frame.scroll)
 }
 
 fn Frame.cut_at(self, position: Int, first_scroll: Int, second_scroll: Int) -> (Frame, Frame) {

@@ -67,7 +67,7 @@ pub data Tree {
   turn_up_to: Length = max_length,  // A wider label is never turned sideways, so 0 turns none.
   header_limit: Limit? = none,  // The greatest width of a row header, or height of a column header.
   label_limit: Limit? = none,  // The greatest width of any label, as it reads.
-  // Keeps the total in sight as the window scrolls, if there is one.
+  // Keeps any total in sight, in a window where it takes at most half the room beyond the header.
   is_total_pinned: Bool = false,
 }
 

@@ -111,12 +111,10 @@ test "a label stays clear of the total that covers part of its cell" {
     == ("P", 50, 20, 20)
 }
 
-test "a total that the window has too little room for is clipped, and never covers the header" {
-  (side, start) = each((Side.before, 4), (Side.after, 0))
-  view = view_of(pinned_rows(side), 25, height: 10)
-  expect spans(view.rows) == ["Total 4..10"]
-  expect view.rows[0].whole == Span { start, end: start + 10 }
-  expect view.row_headings.map(cell => cell.area) == [Rect { x: 0, y: 4, width: 8, height: 6 }]
+test "a total that the window has too little room for scrolls with the rest" {
+  side = each(Side.before, Side.after)
+  expect is_as_unpinned(pinned_rows(side), 25, height: each(10, 14, 23))
+  expect not is_as_unpinned(pinned_rows(side), 25, height: 24)
 
   no_room = view_of(pinned_rows(side), 25, height: each(0, 3, 4))
   expect no_room.rows.is_empty() and no_room.row_headings.is_empty()

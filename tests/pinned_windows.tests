@@ -7,10 +7,11 @@ fn is_pinned(path: HeadingPath, tree: Tree) -> Bool {
   tree.is_total_pinned and path.positions.is_empty()
 }
 
-fn check_in_sight(tree: Tree, slots: [Slot], room: Int) {
-  if not tree.is_total_pinned or tree.total is none { return }
+fn check_in_sight(tree: Tree, slots: [Slot], all: [Slot], room: Int) {
+  total = all.first_where(slot => is_pinned(slot.path, tree)) else return
+  if 2 * total.whole.size() > room { return }
   totals = slots.filter(slot => is_pinned(slot.path, tree))
-  expect totals.size == 1 and totals[0].span.size() == min(totals[0].whole.size(), room)
+  expect totals.size == 1 and totals[0].span.size() == total.whole.size()
 }
 
 test "a pinned total is in sight at every scroll position from the start to the end" (seed: u32) {
@@ -19,12 +20,13 @@ test "a pinned total is in sight at every scroll position from the start to the 
   layout = lay_out(rows, columns)
   room = 1 + rng.below(25)
   window = Window { width: layout.header_width() + room, height: layout.header_height() + room }
+  whole = layout.view(whole_window(layout))
   for scroll_y in 0..=max(layout.height() - window.height, 0) {
-    check_in_sight(rows, layout.view(Window { ..window, scroll_y }).rows, room)
+    check_in_sight(rows, layout.view(Window { ..window, scroll_y }).rows, whole.rows, room)
   }
 
   for scroll_x in 0..=max(layout.width() - window.width, 0) {
-    check_in_sight(columns, layout.view(Window { ..window, scroll_x }).columns, room)
+    check_in_sight(columns, layout.view(Window { ..window, scroll_x }).columns, whole.columns, room)
   }
 }
 

@@ -308,6 +308,7 @@ fn Header.pinned_total(self, tree: Tree, shift: Int, body: Span) -> Span? {
   if not tree.is_total_pinned { return none }
   total = try tree.total
   var span = moved(@along[total.label.text], shift)
+  if 2 * span.size() > body.size() { return none }
   while total.side is :after and span.end > body.end { span = moved(span, -1) }
   while total.side is :before and span.start < body.start { span = moved(span, 1) }
   span
