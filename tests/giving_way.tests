@@ -1,0 +1,46 @@
+// Examples of which level and which label gives way to a limit, in the sizes of a screen.
+import crosstab { Heading, HeadingCell, Label, Tree, lay_out }
+import ./pixel_tables { label, many_rows, one_column }
+import ./random_tables { whole_window }
+
+fn group(parent: Label, child: Label) -> List<Heading> {
+  [Heading { label: parent, children: [Heading { label: child }] }]
+}
+
+// Describes a label, and how thick its cell is.
+fn describe(cell: HeadingCell, thickness: Int) -> Text {
+  var text = "{cell.text} {cell.label_area.width}x{cell.label_area.height}"
+  if cell.is_sideways { text += " sideways" }
+  if cell.is_cut { text += " cut" }
+  "{text} in {thickness}"
+}
+
+fn as_rows(tree: Tree) -> List<Text> {
+  layout = lay_out(tree, one_column())
+  layout.view(whole_window(layout)).row_headings.map(cell => describe(cell, cell.whole.width))
+}
+
+fn as_columns(tree: Tree) -> List<Text> {
+  layout = lay_out(many_rows(), tree)
+  layout.view(whole_window(layout)).column_headings.map(cell => describe(cell, cell.whole.height))
+}
+
+test "a row level that has a short form gives way before one that would be cut" {
+  tree = Tree {
+    headings: group(label("P", 192, others: [(16, 16)]), label("a", 144)),
+    cell_size: 20,
+  }
+
+  expect as_rows(Tree { ..tree, header_limit: 180 }) == ["P1 16x16 in 36", "a 144x16 in 144"]
+  expect as_rows(Tree { ..tree, header_limit: 160 }) == ["P1 16x16 in 16", "a 144x16 in 144"]
+  expect as_rows(Tree { ..tree, header_limit: 150 }) == ["P1 16x16 in 16", "a 134x16 cut in 134"]
+  expect as_rows(Tree { ..tree, header_limit: 20 }) == ["P1 10x16 cut in 10", "a 10x16 cut in 10"]
+}
+
+test "a column level gives way to a lower form, if that's within the label limit" {
+  headings = group(label("P", 60, 48, [(120, 16)]), label("a", 24, 40))
+  tree = Tree { headings, cell_size: 120, header_limit: 60 }
+  expect as_columns(tree) == ["P1 120x16 in 20", "a 24x40 in 40"]
+  expect as_columns(Tree { ..tree, label_limit: 100 })
+    == ["P1 100x16 cut in 30", "a 24x30 cut in 30"]
+}
