@@ -106,6 +106,7 @@ pub fn Axis.turn_headings(edit self, other: Axis) {
 pub fn Axis.squeeze(edit self) {
   proved require not @is_squeezed
   claim @is_squeezed_from(old self)
+  claim @spares_labels_of(old self)
 
   limit = @header_limit else return
   if @thickness() <= limit { return }
@@ -128,6 +129,46 @@ pub spec fn Axis.is_squeezed_from(self, before: Axis) -> Bool {
   } else {
     not @is_squeezed and identical(self, before)
   }
+}
+
+// If there's any way to share out the header limit that has room for every label but the stretched
+// headings', none of those labels is cut unless it already was, by the label limit.
+pub spec fn Axis.spares_labels_of(self, before: Axis) -> Bool {
+  every sizes: List<Int> {
+    not before.could_fit_in(sizes) or @cuts_only_stretched(before)
+  }
+}
+
+spec fn Axis.could_fit_in(self, sizes: [Int]) -> Bool {
+  limit = @tree().header_limit else return true
+  sizes.size == @placement.levels.last_level() + 1
+    and sizes.sum() <= limit
+    and (every size in sizes { size >= 0 })
+    and every i, node in @outline.nodes {
+      @placement.levels.is_stretched(node) or @could_fit(i, sizes[node.level])
+    }
+}
+
+spec fn Axis.could_fit(self, index: Int, thickness: Int) -> Bool {
+  0 <= index < @outline.nodes.size
+    and @outline.nodes[index].label.could_fit(
+      @outline.entries[index].label,
+      @tree().label_limit,
+      thickness,
+      @direction,
+      @placement.is_sideways[index],
+    )
+}
+
+spec fn Axis.cuts_only_stretched(self, before: Axis) -> Bool {
+  @outline.nodes.size == before.outline.nodes.size and every i, node in @outline.nodes {
+    not @is_cut(i) or before.is_cut(i) or @placement.levels.is_stretched(node)
+  }
+}
+
+spec fn Axis.is_cut(self, index: Int) -> Bool {
+  0 <= index < @outline.nodes.size
+    and @outline.nodes[index].label.is_cut_from(@outline.entries[index].label)
 }
 
 // What there's room for of a node's label, once the header is squeezed to these levels.

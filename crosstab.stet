@@ -47,6 +47,8 @@ pub fn lay_out(rows: Tree, columns: Tree) -> Layout {
   spec unsqueezed = lay_out_unsqueezed(rows, columns)
   claim result.rows.is_squeezed_from(unsqueezed.rows)
   claim result.columns.is_squeezed_from(unsqueezed.columns)
+  claim result.rows.spares_labels_of(unsqueezed.rows)
+  claim result.columns.spares_labels_of(unsqueezed.columns)
 
   var layout = lay_out_unsqueezed(rows, columns)
   layout.rows.squeeze()

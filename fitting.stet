@@ -85,6 +85,28 @@ pub spec fn Fit.gives_way(
     }
 }
 
+pub spec fn Fit.is_cut_from(self, label: Label) -> Bool {
+  chosen = label.forms().get(@form) else return true
+  @width != chosen.width or @height != chosen.height
+}
+
+// The label fits in this thickness as it stands, or is upright and has a form that fits both that
+// and the label limit.
+pub spec fn Fit.could_fit(
+  self,
+  label: Label,
+  label_limit: Limit?,
+  thickness: Int,
+  direction: Direction,
+  is_sideways: Bool,
+) -> Bool {
+  @thickness(direction, is_sideways) <= thickness
+    or (not is_sideways and any form in label.forms() {
+      form.width <= (label_limit else max_length)
+        and (if direction is :rows { form.width } else { form.height }) <= thickness
+    })
+}
+
 pub fn best_fit(label: Label, room: Room) -> Fit {
   claim result.is_first_within(label, room.width, room.height)
   claim result.is_cut_to(label, room.width, room.height)

@@ -96,6 +96,11 @@ proof fn sizes_add_up(edges: [Int], sizes: [Int], count: Int) {
 
 pub fn Levels.last_level(self) -> Size { @edges.size - 2 }
 
+// Whether a heading covers more levels than its own, to reach the body.
+pub fn Levels.is_stretched(self, node: Node) -> Bool {
+  node.kind is not :open and node.level != @last_level()
+}
+
 pub spec fn Levels.has_room(self, node: Node, size: Int) -> Bool {
   @has_level_of(node) and @band(node).end - @band(node).start >= size
 }
