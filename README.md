@@ -104,13 +104,17 @@ A label takes its first form that fits, or else its last, cut to fit. A cut labe
 ```
                          | Kettles | Coffee... | Mugs |
 -------------------------+---------+-----------+------+
- Yorkshire  | Kingston   |       0 |         7 |    4 |
-            | upon Hull  |         |           |      |
-            |------------+---------+-----------+------+
-            | Sutton-... |       3 |         0 |    7 |
-------------+------------+---------+-----------+------+
+ Yorkshire | Kingston    |       0 |         7 |    4 |
+           | upon Hull   |         |           |      |
+           |-------------+---------+-----------+------+
+           | Sutton-u... |       3 |         0 |    7 |
+-----------+-------------+---------+-----------+------+
 ```
-Column headings only turn within the header limit. A header that's still over it is squeezed to exactly the limit, and a level that's left no room isn't shown. Paths always have form 0's texts, and without limits the other forms are ignored. [NOTES.md](NOTES.md) has the rules in order.
+Column headings only turn within the header limit. A header that's still over it is squeezed to exactly the limit, and a level that's left no room isn't shown.
+
+A level's *need* is the least room in which each of its labels has a form that fits. No level is squeezed below its need while another has more than its own, so if the needs together are within the header limit, that limit cuts none of those labels. **Stretched headings don't count toward a need.** Those are the totals, subtotals, collapsed groups and leaves that cover several levels. The room that they added is the first to go, so one may be cut even where the levels could have been shared out to fit it.
+
+Paths always have form 0's texts, and without limits the other forms are ignored. [NOTES.md](NOTES.md) has the rules in order.
 
 ## Pinning the total
 Set a tree's `is_total_pinned` to keep its grand total in sight, for the rows, the columns or both. A tree without a total ignores it, and a group's subtotal is never pinned.
@@ -176,6 +180,7 @@ These hold for every pair of trees and every window, with any limits, pinned or 
 - A header that's over its limit after turning is squeezed to exactly that limit, with the same labels sideways. Any other header is left alone.
 - A label takes its first form that's within the label limit, or else its last. For an upright label in a squeezed header, the form also has to fit across its cell.
 - A label is cut only as far as the label limit or a squeezed cell calls for, and never while it's upright and one of its forms would fit. `is_cut` is true exactly if it's smaller than you measured its form.
+- If the header limit could be shared among the levels so that all their labels fit, it cuts no label but a stretched heading's, or one that the label limit already cuts. That takes the turning as given.
 - The window never changes a label's form or its cutting.
 
 **Pinning**
@@ -201,7 +206,7 @@ The claims are on `lay_out`, `lay_out_unsqueezed`, `Layout.view` and `View.body`
 ## What's only tested
 Random tables and windows are compared, field by field, with [a slow, plain layout](tests/plain_layout.tests). That and the examples cover:
 - That rows, columns and headers are no larger than they need to be, and how a long parent's spare room is shared.
-- How much each level gives up in a squeeze. One step of that is proved in [squeezing.stet](squeezing.stet): that the thickest give way first.
+- How much each level gives up in a squeeze. One step of that is proved in [squeezing.stet](squeezing.stet): that the thickest of those above their needs give way first.
 - Which headings turn. The proofs would allow a table in which none ever did.
 - That turning changes no row's height in a table without limits.
 - That no sideways column heading makes the table taller without making it narrower.

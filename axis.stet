@@ -111,7 +111,7 @@ pub fn Axis.squeeze(edit self) {
   limit = @header_limit else return
   if @thickness() <= limit { return }
 
-  levels = @placement.squeezed_levels(@outline, @direction, limit)
+  levels = @squeezed_levels(limit)
   fits = List.filled_by(@outline.nodes.size, index => @fit_in(levels, index))
   @outline.show(fits)
   @placement = Placement.in_levels(@outline, @direction, levels, @placement.is_sideways)
@@ -169,6 +169,63 @@ spec fn Axis.cuts_only_stretched(self, before: Axis) -> Bool {
 spec fn Axis.is_cut(self, index: Int) -> Bool {
   0 <= index < @outline.nodes.size
     and @outline.nodes[index].label.is_cut_from(@outline.entries[index].label)
+}
+
+// Shares the header limit among the levels, by what their labels need.
+fn Axis.squeezed_levels(self, limit: Limit) -> Levels {
+  proved require not @is_squeezed and @header_limit == limit and @thickness() > limit
+
+  spec edges = @placement.levels.edges
+  claim result.thickness() == limit and result.edges.size == edges.size
+  claim every a in 0..edges.size {
+    every b in a..edges.size { result.edges[b] - result.edges[a] <= edges[b] - edges[a] }
+  }
+
+  claim every sizes: List<Int> {
+    if @could_fit_in(sizes) {
+      every i, node in @outline.nodes {
+        result.is_stretched(node) or @could_fit(i, result.band(node).size())
+      }
+    }
+  }
+
+  label_needs = List.filled_by(@outline.nodes.size, index => @need_of(index))
+  needs = @placement.levels.needs(@outline.nodes, label_needs)
+  prove every sizes: List<Int> {
+    if @could_fit_in(sizes) {
+      @placement.levels.would_hold(sizes, @outline.nodes, label_needs)
+    }
+  }
+
+  @placement.levels.squeezed(limit, @placement.last_level_own(@outline, @direction), needs)
+}
+
+// The least thickness that a node's label can give way to, without being cut any further.
+fn Axis.need_of(self, index: Size) -> Length {
+  proved require index < @outline.labels.size and not @is_squeezed
+  claim result <= @outline.nodes[index].label.thickness(@direction, @placement.is_sideways[index])
+  claim every thickness: Int { @could_fit(index, thickness) == (result <= thickness) }
+
+  is_sideways = @placement.is_sideways[index]
+  var need = @outline.nodes[index].label.thickness(@direction, is_sideways)
+  if is_sideways { return need }
+
+  // If form 0 is within the label limit, it's the one that's shown.
+  others = @outline.labels[index].other_forms
+  for at, form in others {
+    invariant need <= @outline.nodes[index].label.thickness(@direction, is_sideways)
+    invariant @could_fit(index, need)
+    invariant every each in others[..at] {
+      each.width > (@label_limit else max_length)
+        or need <= if @direction is :rows { each.width } else { each.height }
+    }
+
+    if form.width <= (@label_limit else max_length) {
+      need = min(need, if @direction is :rows { form.width } else { form.height })
+    }
+  }
+
+  need
 }
 
 // What there's room for of a node's label, once the header is squeezed to these levels.

@@ -1,7 +1,7 @@
 // Places headings across their axis: downward for columns, and from left to right for rows.
 import ./geometry { Span }
 import ./outline { Node, Outline, max_extent, root }
-import ./squeezing { shrink_largest }
+import ./squeezing { Level, shrink, total_need, total_size }
 import ./tree { Length, Limit, max_length }
 
 // Level n runs from edges[n] to edges[n + 1]. Level 0 is the root's, and takes no room.
@@ -53,11 +53,70 @@ pub fn Levels.new(outline: Outline, label_sizes: [Length]) -> Levels {
   Levels { edges }
 }
 
-// Makes the header exactly as thick as the limit. `last_need` is the room that the last level's own
+// Each level's need, which is the greatest among its labels'. Stretched headings don't count.
+pub fn Levels.needs(self, nodes: [Node], label_needs: [Length]) -> List<Int> {
+  proved require label_needs.size == nodes.size
+  proved require every i, node in nodes { @has_room(node, label_needs[i]) }
+  claim @would_hold(result, nodes, label_needs) and @has_at_least(result)
+  claim every level, need in result { @is_need_in(need, level, nodes, label_needs) }
+  claim every sizes: List<Int> {
+    if @would_hold(sizes, nodes, label_needs) { result.sum() <= sizes.sum() }
+  } by {
+    sum_is_no_more(result, sizes)
+  }
+
+  var needs = List.filled(@last_level() + 1, 0)
+  for index, node in nodes {
+    invariant @has_at_least(needs)
+    invariant every i in 0..index {
+      @is_stretched(nodes[i]) or label_needs[i] <= needs[nodes[i].level]
+    }
+
+    invariant every level, need in needs { @is_need_in(need, level, nodes, label_needs) }
+
+    if not @is_stretched(node) {
+      needs[node.level] = max(needs[node.level], label_needs[index])
+    }
+  }
+
+  needs
+}
+
+// It's 0, or the need of one of the level's own labels.
+spec fn Levels.is_need_in(self, need: Int, level: Int, nodes: [Node], needs: [Length]) -> Bool {
+  need == 0 or any i, node in nodes {
+    node.level == level and not @is_stretched(node) and i < needs.size and needs[i] == need
+  }
+}
+
+proof fn sum_is_no_more(a: [Int], b: [Int]) {
+  require a.size == b.size and every i, each in a { each <= b[i] }
+  claim a.sum() <= b.sum()
+
+  if a.size > 0 { sum_is_no_more(a[1..], b[1..]) }
+}
+
+// Whether levels of these sizes would have room for every label but the stretched headings'.
+pub spec fn Levels.would_hold(self, sizes: [Int], nodes: [Node], label_sizes: [Length]) -> Bool {
+  sizes.size == @edges.size - 1
+    and label_sizes.size == nodes.size
+    and (every size in sizes { size >= 0 })
+    and every i, node in nodes {
+      @has_level_of(node) and (@is_stretched(node) or label_sizes[i] <= sizes[node.level])
+    }
+}
+
+pub spec fn Levels.has_at_least(self, sizes: [Int]) -> Bool {
+  sizes.size == @edges.size - 1
+    and every level, size in sizes { 0 <= size <= @edges[level + 1] - @edges[level] }
+}
+
+// Makes the header exactly as thick as the limit. `last_own` is the room that the last level's own
 // labels take, so stretched headings added whatever else it has. That's the first to go.
-pub fn Levels.squeezed(self, limit: Limit, last_need: Length) -> Levels {
-  proved require @thickness() > limit
+pub fn Levels.squeezed(self, limit: Limit, last_own: Length, needs: [Int]) -> Levels {
+  proved require @thickness() > limit and @has_at_least(needs) and needs[@last_level()] <= last_own
   claim result.thickness() == limit and result.edges.size == @edges.size
+  claim if needs.sum() <= limit { result.has_at_least(needs) }
 
   // No level grows, so nor does any run of them.
   claim every a in 0..@edges.size {
@@ -66,11 +125,11 @@ pub fn Levels.squeezed(self, limit: Limit, last_need: Length) -> Levels {
 
   last = @last_level()
   var edges = copy @edges
-  edges[last + 1] = min(@thickness(), max(limit, edges[last] + last_need))
+  edges[last + 1] = min(@thickness(), max(limit, edges[last] + last_own))
   if edges[last + 1] > limit {
-    sizes = List.filled_by(last + 1, level => edges[level + 1] - edges[level])
-    proof sizes_add_up(edges, sizes, sizes.size)
-    shrunk = shrink_largest(sizes, limit)
+    levels = List.filled_by(last + 1, i => Level { size: edges[i + 1] - edges[i], need: needs[i] })
+    proof levels_add_up(edges, needs, levels, levels.size)
+    shrunk = shrink(levels, limit)
     for level, size in shrunk {
       invariant edges.size == @edges.size
         and edges[0] == 0
@@ -79,6 +138,8 @@ pub fn Levels.squeezed(self, limit: Limit, last_need: Length) -> Levels {
         every b in a..=level { 0 <= edges[b] - edges[a] <= @edges[b] - @edges[a] }
       }
 
+      invariant every i in 0..level { edges[i + 1] - edges[i] == shrunk[i] }
+
       edges[level + 1] = edges[level] + size
     }
   }
@@ -86,12 +147,16 @@ pub fn Levels.squeezed(self, limit: Limit, last_need: Length) -> Levels {
   Levels { edges }
 }
 
-proof fn sizes_add_up(edges: [Int], sizes: [Int], count: Int) {
-  require 0 <= count <= sizes.size < edges.size
-  require every i, size in sizes { size == edges[i + 1] - edges[i] }
-  claim sizes[..count].sum() == edges[count] - edges[0]
+proof fn levels_add_up(edges: [Int], needs: [Int], levels: [Level], count: Int) {
+  require 0 <= count <= levels.size < edges.size and needs.size == levels.size
+  require every i, level in levels {
+    level.size == edges[i + 1] - edges[i] and level.need == needs[i]
+  }
 
-  if count > 0 { sizes_add_up(edges, sizes, count - 1) }
+  claim total_size(levels[..count]) == edges[count] - edges[0]
+  claim total_need(levels[..count]) == needs[..count].sum()
+
+  if count > 0 { levels_add_up(edges, needs, levels, count - 1) }
 }
 
 pub fn Levels.last_level(self) -> Size { @edges.size - 2 }

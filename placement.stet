@@ -3,7 +3,7 @@ import ./geometry { Direction, Span }
 import ./levels { Levels }
 import ./outline { Node, Outline, max_extent, root }
 import ./spans { are_nested, assign_spans }
-import ./tree { Length, Limit, Tree }
+import ./tree { Length, Tree }
 
 pub type Placement {
   pub readonly spans: List<Span>,
@@ -74,22 +74,21 @@ pub fn Placement.new(outline: Outline, direction: Direction, may_turn: [Bool]) -
   }
 }
 
-pub fn Placement.squeezed_levels(
-  self,
-  outline: Outline,
-  direction: Direction,
-  limit: Limit,
-) -> Levels {
-  proved require @is_sideways.size == outline.nodes.size and @thickness() > limit
+// The room that the last level's own labels take across it, as they stand.
+pub fn Placement.last_level_own(self, outline: Outline, direction: Direction) -> Length {
+  proved require @is_sideways.size == outline.nodes.size
+  claim every i, node in outline.nodes {
+    node.level != @levels.last_level() or node.label.thickness(direction, @is_sideways[i]) <= result
+  }
 
-  var last_need: Length = 0
+  var own: Length = 0
   for index, node in outline.nodes {
     if node.level == @levels.last_level() {
-      last_need = max(last_need, node.label.thickness(direction, @is_sideways[index]))
+      own = max(own, node.label.thickness(direction, @is_sideways[index]))
     }
   }
 
-  @levels.squeezed(limit, last_need)
+  own
 }
 
 // The label fits across its cell. It's only sideways in a row header, and if it has to be.

@@ -2,69 +2,102 @@
 import ./outline { max_extent }
 import ./tree { Limit }
 
-// Takes each unit that's over the limit from whichever size is then largest, the first on a tie.
-pub fn shrink_largest(sizes: [Int], limit: Limit) -> List<Int> {
-  proved require limit < sizes.sum() <= max_extent and every size in sizes { size >= 0 }
-  claim result.size == sizes.size and result.sum() == limit
-  claim every i, size in result { 0 <= size <= sizes[i] }
+// How thick a level is, and the least that has room for some form of each of its labels.
+pub data Level { size: Int, need: Int } where 0 <= need <= size
 
-  // None is left larger than one that gave something up, except a later one by a single unit.
+// Takes each unit that's over the limit from whichever level is then thickest, the first on a tie.
+// One that's down to its need is passed over, until they all are.
+pub fn shrink(levels: [Level], limit: Limit) -> List<Int> {
+  proved require limit < total_size(levels) <= max_extent
+  claim result.size == levels.size and result.sum() == limit
+  claim every i, size in result { 0 <= size <= levels[i].size }
+  claim if total_need(levels) <= limit {
+    every i, size in result { size >= levels[i].need }
+  }
+
+  proof capped_sum_is_bounded(levels, 0)
+  if add_capped(levels, 0) <= limit { return shrink_to_needs(levels, limit) }
+  bare = levels.map(level => Level { size: level.need, need: 0 })
+  prove total_size(bare) == total_need(levels) and total_need(bare) == 0
+  shrink_to_needs(bare, limit)
+}
+
+pub spec fn total_size(levels: [Level]) -> Int { levels.sum(level => level.size) }
+
+pub spec fn total_need(levels: [Level]) -> Int { levels.sum(level => level.need) }
+
+// Does that for levels whose needs are within the limit.
+fn shrink_to_needs(levels: [Level], limit: Limit) -> List<Int> {
+  proved require total_need(levels) <= limit < total_size(levels) <= max_extent
+  claim result.size == levels.size and result.sum() == limit
+  claim every i, size in result { levels[i].need <= size <= levels[i].size }
+
+  // None is left above its need and larger than one that gave something up, except a later one by a
+  // single unit.
   claim every i, size in result {
-    size == sizes[i] or every j, other in result { other <= size + Int(j > i) }
+    size == levels[i].size
+      or every j, other in result { other == levels[j].need or other <= size + Int(j > i) }
   }
 
   // That comes to capping them all, and then taking one more unit from the first few at the cap.
-  cap = lowest_cap_over(sizes, limit)
-  var shrunk = List<Int>(), excess = add_capped(sizes, cap) - limit
-  for at, size in sizes {
-    // Enough of the remaining sizes reach the cap for the excess to be taken from them.
-    invariant shrunk.size == at and shrunk.sum() + capped_sum(sizes[at..], cap) - excess == limit
-    invariant 0 <= excess <= capped_sum(sizes[at..], cap) - capped_sum(sizes[at..], cap - 1)
-    invariant every i, each in shrunk { min(sizes[i], cap - 1) <= each <= min(sizes[i], cap) }
+  cap = lowest_cap_over(levels, limit)
+  var shrunk = List<Int>(), excess = add_capped(levels, cap) - limit
+  for at, level in levels {
+    // Enough of the remaining levels reach the cap for the excess to be taken from them.
+    invariant shrunk.size == at and shrunk.sum() + capped_sum(levels[at..], cap) - excess == limit
+    invariant 0 <= excess <= capped_sum(levels[at..], cap) - capped_sum(levels[at..], cap - 1)
+    invariant every i, each in shrunk { levels[i].capped(cap - 1) <= each <= levels[i].capped(cap) }
     invariant every i, each in shrunk {
-      each < cap or (excess == 0 and every j in i..at { shrunk[j] == min(sizes[j], cap) })
+      each == levels[i].capped(cap - 1)
+        or (excess == 0 and every j in i..at { shrunk[j] == levels[j].capped(cap) })
     }
 
-    odd_unit = Int(size >= cap and excess > 0)
-    shrunk.push(min(size, cap) - odd_unit)
+    odd_unit = Int(level.need < cap <= level.size and excess > 0)
+    shrunk.push(level.capped(cap) - odd_unit)
     excess -= odd_unit
   }
 
   shrunk
 }
 
-// The lowest cap that still leaves the sizes over the limit.
-fn lowest_cap_over(sizes: [Int], limit: Limit) -> Int {
-  proved require limit < sizes.sum() <= max_extent and every size in sizes { size >= 0 }
-  claim result > 0 and capped_sum(sizes, result - 1) <= limit < capped_sum(sizes, result)
+// The lowest cap that still leaves the levels over the limit.
+fn lowest_cap_over(levels: [Level], limit: Limit) -> Int {
+  proved require total_need(levels) <= limit < total_size(levels) <= max_extent
+  claim result > 0 and capped_sum(levels, result - 1) <= limit < capped_sum(levels, result)
 
+  proof capped_sum_is_bounded(levels, 0)
+  proof capped_sum_is_bounded(levels, limit + 1)
   var within = 0, over = limit + 1
   while over - within > 1 {
     // The answer is above `within`, and no higher than `over`.
-    invariant capped_sum(sizes, within) <= limit < capped_sum(sizes, over)
+    invariant capped_sum(levels, within) <= limit < capped_sum(levels, over)
     invariant 0 <= within < over <= limit + 1
     decreases over - within
 
     middle = (within + over) / 2
-    if add_capped(sizes, middle) > limit { over = middle } else { within = middle }
+    if add_capped(levels, middle) > limit { over = middle } else { within = middle }
   }
 
   over
 }
 
-spec fn capped_sum(sizes: [Int], cap: Int) -> Int { sizes.sum(size => min(size, cap)) }
+// A cap never takes a level below its need.
+fn Level.capped(self, cap: Int) -> Int { max(@need, min(@size, cap)) }
 
-fn add_capped(sizes: [Int], cap: Int) -> Int {
-  proved require cap >= 0 and sizes.sum() <= max_extent and every size in sizes { size >= 0 }
-  claim result == capped_sum(sizes, cap)
+spec fn capped_sum(levels: [Level], cap: Int) -> Int { levels.sum(level => level.capped(cap)) }
 
-  proof capped_sum_is_bounded(sizes, cap)
-  sizes.sum(size => min(size, cap))
+fn add_capped(levels: [Level], cap: Int) -> Int {
+  proved require cap >= 0 and total_size(levels) <= max_extent
+  claim result == capped_sum(levels, cap)
+
+  proof capped_sum_is_bounded(levels, cap)
+  levels.sum(level => level.capped(cap))
 }
 
-proof fn capped_sum_is_bounded(sizes: [Int], cap: Int) {
-  require cap >= 0 and every size in sizes { size >= 0 }
-  claim min(sizes.sum(), cap) <= capped_sum(sizes, cap) <= sizes.sum()
+proof fn capped_sum_is_bounded(levels: [Level], cap: Int) {
+  require cap >= 0
+  claim min(total_size(levels), cap) <= capped_sum(levels, cap) <= total_size(levels)
+  claim capped_sum(levels, 0) == total_need(levels)
 
-  if sizes.size > 0 { capped_sum_is_bounded(sizes[1..], cap) }
+  if levels.size > 0 { capped_sum_is_bounded(levels[1..], cap) }
 }

@@ -16,9 +16,9 @@ test "the demo shows a label held in sight, a collapsed year and sideways headin
 test "the demo shows labels that are shortened, wrapped and cut" {
   printed = output()
   expect printed.contains("| Kettles | Coffee... | Mugs |\n")
-  expect printed.contains("\n Yorkshire  | Kingston   |       0 |         7 |    4 |\n")
-  expect printed.contains("\n            | upon Hull  |")
-  expect printed.contains("\n            | Sutton-... |")
+  expect printed.contains("\n Yorkshire | Kingston    |       0 |         7 |    4 |\n")
+  expect printed.contains("\n           | upon Hull   |")
+  expect printed.contains("\n           | Sutton-u... |")
 }
 
 test "the demo shows a pinned total at the bottom of a scrolled window" {

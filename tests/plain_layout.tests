@@ -22,14 +22,18 @@ fn Choice.cut_to(self, width: Int, height: Int) -> Choice {
   Choice { ..self, width: min(@width, width), height: min(@height, height), is_cut: true }
 }
 
-fn choose(label: Label, width: Int, height: Int) -> Choice {
+fn choices_of(label: Label) -> List<Choice> {
   var all: List<Choice> = []
   for form in [Form { text: label.text, width: label.width, height: label.height }]
       + label.other_forms {
     all.push(Choice { number: all.size, text: form.text, width: form.width, height: form.height })
   }
 
-  cut = all.map(choice => choice.cut_to(width, height))
+  all
+}
+
+fn choose(label: Label, width: Int, height: Int) -> Choice {
+  cut = choices_of(label).map(choice => choice.cut_to(width, height))
   cut.first_where(choice => not choice.is_cut) else cut[cut.size - 1]
 }
 
@@ -224,20 +228,44 @@ fn better(tree: Tree, is_rows: Bool, other: Header, a: [Int], b: [Int]) -> List<
   if cost_of_a <= cost_of_b { copy a } else { copy b }
 }
 
+// The room that a label takes across the header, as it stands.
+fn Header.thickness_of(self, label: Label) -> Int {
+  if @is_rows == @sideways.has(label.text) { label.height } else { label.width }
+}
+
+// The greatest need among each level's labels, leaving out stretched headings.
+fn Header.needs(self, tree: Tree) -> List<Int> {
+  (all, sized) = (depth_first(shown_in(tree)), depth_first(shown_in(within_label_limit(tree))))
+  last = all.map(shown => level_of(shown)).max() else 0
+  var needs = List.filled(last + 1, 0)
+  for at, shown in all {
+    if shown.path.kind is not :open and level_of(shown) < last { continue }
+    least = choices_of(shown.label)
+      .filter(choice => choice.width <= (tree.label_limit else no_limit))
+      .map(choice => if @is_rows { choice.width } else { choice.height })
+      .min()
+    own = @thickness_of(sized[at].label)
+    need = if @sideways.has(shown.label.text) { own } else { least else own }
+    needs[level_of(shown)] = max(needs[level_of(shown)], need)
+  }
+
+  needs
+}
+
 // Takes a unit at a time from the levels, until they're within the limit.
-fn Header.squeeze(edit self, all: [Shown], limit: Int) {
+fn Header.squeeze(edit self, all: [Shown], needs: [Int], limit: Int) {
   last = all.map(shown => level_of(shown)).max() else 0
   var sizes = List.filled(last + 1, 0), own = 0
   for shown in all {
     (label, level) = (shown.label, level_of(shown))
     if shown.path.kind is :open or level == last { sizes[level] = @across[label.text].size() }
-    if level == last {
-      own = max(own, if @is_rows == @sideways.has(label.text) { label.height } else { label.width })
-    }
+    if level == last { own = max(own, @thickness_of(label)) }
   }
 
   for _ in limit..@thickness() {
-    thickest = sizes.find_where(size => sizes.max() == size) else panic("no levels")
+    spare = List.filled_by(sizes.size, i => if sizes[i] > needs[i] { sizes[i] } else { 0 })
+    among = if spare.sum() > 0 { spare } else { copy sizes }
+    thickest = among.find_where(size => among.max() == size) else panic("no levels")
     giver = if sizes[last] > own { last } else { thickest }
     sizes[giver] -= 1
   }
@@ -254,7 +282,7 @@ fn Header.give_way(edit self, tree: Tree) -> Choices {
   (limit, widest) = (Int(tree.header_limit else no_limit), Int(tree.label_limit else no_limit))
   is_squeezed = @thickness() > limit
   if is_squeezed {
-    @squeeze(depth_first(shown_in(within_label_limit(tree))), limit)
+    @squeeze(depth_first(shown_in(within_label_limit(tree))), @needs(tree), limit)
   }
 
   var choices = Map<Text, Choice>(), lengths = Map<Text, Int>()
