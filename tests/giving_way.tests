@@ -1,6 +1,6 @@
 // Examples of which level and which label gives way to a limit, in the sizes of a screen.
-import crosstab { Heading, HeadingCell, Label, Tree, lay_out }
-import ./pixel_tables { label, many_rows, one_column }
+import crosstab { Heading, HeadingCell, Label, Limit, Subtotal, Tree, lay_out }
+import ./pixel_tables { label, leaves, many_rows, one_column }
 import ./random_tables { whole_window }
 
 fn group(parent: Label, child: Label) -> List<Heading> {
@@ -43,4 +43,29 @@ test "a column level gives way to a lower form, if that's within the label limit
   expect as_columns(tree) == ["P1 120x16 in 20", "a 24x40 in 40"]
   expect as_columns(Tree { ..tree, label_limit: 100 })
     == ["P1 100x16 cut in 30", "a 24x30 cut in 30"]
+}
+
+fn tall_group(total: Label, header_limit: Limit) -> Tree {
+  parent = Heading { label: label("P", 100), children: leaves(12, 100) }
+  Tree { headings: [parent], cell_size: 20, total: Subtotal { label: total }, header_limit }
+}
+
+fn with_children(parent: Text, child: Text, total: Text) -> List<Text> {
+  [parent] + List.filled(12, child) + [total]
+}
+
+test "a row group turns to meet the header limit, though a long total leaves it no area to save" {
+  rows = tall_group(label("T", 200, others: [(40, 16)]), 120)
+  expect as_rows(rows)
+    == with_children("P 16x100 sideways in 16", "a 100x16 in 104", "T1 40x16 in 120")
+  layout = lay_out(rows, one_column())
+  expect (layout.width(), layout.height()) == (180, 276)
+
+  expect as_rows(tall_group(label("T", 200), 120))
+    == with_children("P 16x100 sideways in 16", "a 100x16 in 104", "T 120x16 cut in 120")
+}
+
+test "it stays upright if only the total passes the limit" {
+  expect as_rows(tall_group(label("T", 250), 200))
+    == with_children("P 100x16 in 100", "a 100x16 in 100", "T 200x16 cut in 200")
 }
