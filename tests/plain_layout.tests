@@ -2,7 +2,7 @@
 // The other tests check that an answer is allowed, and this one that it's exactly the right one.
 import crosstab { Align, Form, HeadingCell, Label, Rect, Slot, Span, Tree, Window, lay_out }
 import random
-import ./plain_walk { Shown, shown_in }
+import ./plain_walk { Shown, depth_first, level_of, shown_in }
 import ./random_tables {
   change_labels, random_pinned_trees, random_trees, random_window, whole_window,
 }
@@ -45,22 +45,8 @@ fn within_label_limit(tree: Tree) -> Tree {
   })
 }
 
-fn depth_first(siblings: [Shown]) -> List<Shown> {
-  var all = List<Shown>()
-  for shown in siblings {
-    all.push(shown)
-    all.append(depth_first(shown.children))
-  }
-
-  all
-}
-
 fn slots_of(shown: Shown) -> List<Shown> {
   depth_first([shown]).filter(each => each.children.is_empty())
-}
-
-fn level_of(shown: Shown) -> Int {
-  shown.path.positions.size + Int(shown.path.kind is :subtotal)
 }
 
 fn need_of(shown: Shown, sizes: Sizes) -> Int {

@@ -50,3 +50,17 @@ fn shown_under(
 
   shown
 }
+
+pub fn depth_first(siblings: [Shown]) -> List<Shown> {
+  var all = List<Shown>()
+  for shown in siblings {
+    all.push(shown)
+    all.append(depth_first(shown.children))
+  }
+
+  all
+}
+
+pub fn level_of(shown: Shown) -> Int {
+  shown.path.positions.size + Int(shown.path.kind is :subtotal)
+}

@@ -1,8 +1,8 @@
 // Checks what has to hold with any limits, without knowing how the package chose forms or levels.
-import crosstab { Form, HeadingCell, Limit, Tree, lay_out }
+import crosstab { Form, HeadingCell, Label, Limit, Tree, lay_out }
 import random
-import ./plain_walk { Shown, shown_in }
-import ./random_tables { random_trees, whole_window, with_random_forms }
+import ./plain_walk { Shown, depth_first, level_of, shown_in }
+import ./random_tables { change_labels, random_tree, random_trees, whole_window, with_random_forms }
 
 fn check_labels(tree: Tree, siblings: [Shown], cells: [HeadingCell]) {
   for shown in siblings {
@@ -41,6 +41,40 @@ test "headers and labels are within their limits, and no label is cut without ne
     view = layout.view(whole_window(layout))
     check_labels(rows, shown_in(rows), view.row_headings)
     check_labels(columns, shown_in(columns), view.column_headings)
+  }
+}
+
+// A label without height can't turn. So no slot's label does, since one that could is left upright
+// in a stretched heading's room, and may then be cut.
+fn with_stretched_widths(tree: Tree, scale: Int) -> Tree {
+  all = depth_first(shown_in(tree))
+  change_labels(tree, label => {
+    shown = all.first_where(each => each.label.text == label.text) else return label
+    if shown.path.kind is :open { return label }
+    is_stretched = all.any(each => level_of(each) > level_of(shown))
+    Label {
+      ..label,
+      width: if is_stretched { label.width * scale } else { label.width },
+      height: 0,
+    }
+  })
+}
+
+test "however long the stretched row headings are, they get no other label cut" (seed: u32) {
+  var rng = random.new(seed)
+  for _ in 0..10 {
+    rows = Tree { ..random_tree(edit rng), cell_size: 6 }
+    columns = random_tree(edit rng)
+    bare = with_stretched_widths(rows, 0)
+    header_limit = max(lay_out(bare, columns).header_width(), 1) + rng.below(3)
+
+    long = with_stretched_widths(rows, 1 + rng.below(5))
+    layout = lay_out(Tree { ..long, header_limit }, columns)
+    cells = layout.view(whole_window(layout)).row_headings
+    for shown in depth_first(shown_in(bare)) {
+      if shown.label.width == 0 { continue }
+      expect cells.any(cell => cell.path == shown.path and not cell.is_cut)
+    }
   }
 }
 
