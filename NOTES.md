@@ -1,5 +1,9 @@
 # Notes
 
+## Open questions
+This was decided without the owner.
+- **Should every mix of row levels be tried, to meet the header limit?** It isn't. The limit only breaks ties between the choices that the search compares, a level at a time. Take a group 100 wide over children 150 wide, of cell size 150, with a total 200 wide and a limit of 120. The group turns, the children stay upright in the total's room, and they're cut to 104. Turning just the children would have fitted.
+
 ## Rules that must always hold
 These hold with any limits, and with or without pinning.
 1. Heading cells tile the header exactly, in any window: no gap, no overlap, and nothing outside it.
@@ -7,7 +11,7 @@ These hold with any limits, and with or without pinning.
 3. Every body cell has one row path and one column path, and they're those of the headings beside it and above it.
 4. A partly scrolled heading keeps its label in the visible part whenever it fits there.
 5. No label, as chosen and cut, is too big for its cell, and no body cell is smaller than I asked for.
-6. Headings are turned sideways only if that makes the table smaller before either header is squeezed, and never one that fits its cell upright.
+6. Headings are turned sideways only if that makes the table smaller before either header is squeezed, or leaves it the same size with row levels that pass their header limit by less. One that fits its cell upright never is.
 7. No heading is sideways if, by being upright, it alone would make the table shorter and no wider before either header is squeezed.
 8. No header is thicker than its limit, and no label is wider than the label limit, whatever is collapsed or turned.
 9. A label is marked as cut exactly if it lost some size, and an upright label is never cut while one of its forms would fit.
@@ -20,7 +24,7 @@ These hold with any limits, and with or without pinning.
 
 ## Limits, in order
 1. Each label takes its first form that's within the label limit. If none is, it takes its last, cut to that width. The next steps use that size, and so does `turn_up_to`.
-2. Turning is chosen. A column label may turn only if its width, plus the upright heights of the levels that its cell doesn't cover, is within the columns' header limit. The search skips each choice of levels that would pass that limit, even one that would be within it once its longest labels were set upright again. The rows' header limit plays no part.
+2. Turning is chosen. A column label may turn only if its width, plus the upright heights of the levels that its cell doesn't cover, is within the columns' header limit. The search skips each choice of levels that would pass that limit, even one that would be within it once its longest labels were set upright again. The rows' header limit only breaks ties: of two choices of row levels that give the same area, the one whose levels pass it by less wins. The levels are measured by their labels as they'd then stand, without stretched headings.
 3. A header that's still over its limit is squeezed to exactly the limit. First the last level gives up what stretched headings added to it, as far as needed. That's just what's beyond its own labels as they stand, even if they stayed upright only because of that room. Then each further unit comes from the thickest level that's above its need or, if there's none, from the thickest of all. On a tie it's the one furthest from the body. A level may reach 0.
    - A label's *need* is the least thickness among its forms that are within the label limit. If it has none, or is sideways, it's the thickness that it has.
    - A level's need is the greatest among its labels, leaving out stretched headings.
@@ -49,7 +53,7 @@ This is for rows. Columns are alike, from left to right.
 - Only narrow headings turn. A column heading is narrow if its label is over twice as wide as its body cells together. A row heading is narrow if its body cells are together as tall as its label is wide.
 - The room that turning saves is the area of the whole table, so collapsing rows can set the column headings upright again.
 - A level's labels turn together, even where turning just some would give a smaller table. A label stays sideways with its level if setting it upright would leave the table the same size.
-- Turning is chosen a level at a time, for the rows and then for the columns. It tries all levels together and then each one the other way, starting beside the body, so it may miss a better mix. Upright wins a tie.
+- Turning is chosen a level at a time, for the rows and then for the columns. It tries all levels together and then each one the other way, starting beside the body, so it may miss a better mix. Upright wins any tie that the rows' header limit leaves.
 - After that, the longest sideways column labels take the width that they need to be upright from a long parent's spare room, but only if that lowers the header.
 - A label is turned only if it's wider than it's high, and has some height. A sideways label never makes its rows taller.
 - A cell that has no area, as in a level whose labels all measure 0, is left out of a view.

@@ -110,7 +110,7 @@ A label takes its first form that fits, or else its last, cut to fit. A cut labe
            | Sutton-u... |       3 |         0 |    7 |
 -----------+-------------+---------+-----------+------+
 ```
-Column headings only turn within the header limit. A header that's still over it is squeezed to exactly the limit, and a level that's left no room isn't shown.
+Column headings only turn within the header limit. Row headings also turn where that saves no area, as beside a long total, if their levels then pass the limit by less. A header that's still over it is squeezed to exactly the limit, and a level that's left no room isn't shown.
 
 A level's *need* is the least room in which each of its labels has a form that fits. No level is squeezed below its need while another has more than its own, so if the needs together are within the header limit, that limit cuts none of those labels. **Stretched headings don't count toward a need.** Those are the totals, subtotals, collapsed groups and leaves that cover several levels. The room that they added is the first to go, so one may be cut even where the levels could have been shared out to fit it.
 
@@ -173,7 +173,7 @@ These hold for every pair of trees and every window, with any limits, pinned or 
 - A `label_area` has the size of the chosen form, after any cutting and turning. It's inside its whole cell, and inside the visible part whenever it fits there.
 - A label is where `align_x` and `align_y` put it, or as near as it can be without more of it being hidden.
 - A label is sideways only if its cell is too narrow for it upright, and it's no wider than `turn_up_to`. Both go by its size after cutting.
-- If any label is sideways, the table has a smaller area than it would with none. That's judged before either header is squeezed to its limit.
+- If any label is sideways, the table has a smaller area than it would with none, or else the same area, with just row labels turned and row levels that pass their header limit by less. That's judged before either header is squeezed to its limit.
 
 **Limits**
 - No header is thicker than its limit, and no label is wider than the label limit.
@@ -208,6 +208,7 @@ Random tables and windows are compared, field by field, with [a slow, plain layo
 - That rows, columns and headers are no larger than they need to be, and how a long parent's spare room is shared.
 - How much each level gives up in a squeeze. One step of that is proved in [squeezing.stet](squeezing.stet): that the thickest of those above their needs give way first.
 - Which headings turn. The proofs would allow a table in which none ever did.
+- Measuring how far the row levels pass their limit, which breaks a tie in turning.
 - That turning changes no row's height in a table without limits.
 - That no sideways column heading makes the table taller without making it narrower.
 - That asking for pinning leaves the layout itself as it was: its sizes and places, and each label's form, cutting and turning.

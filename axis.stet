@@ -14,7 +14,7 @@ import ./outline {
 import ./placement { Placement }
 import ./sticky { is_aligned, place_label }
 import ./tree { Align, Form, HeadingPath, Kind, Length, Limit, Side, Tree, max_length }
-import ./turning { find_smaller, has_room_to_turn, is_narrow }
+import ./turning { excess_of, find_better, has_room_to_turn, is_narrow }
 
 pub type Axis {
   pub readonly direction: Direction,
@@ -78,28 +78,35 @@ pub fn Axis.new(tree: Tree, direction: Direction) -> Axis {
 }
 
 // Turns narrow headings sideways, if that shrinks the table that this axis makes with the other.
+// Rows also turn if it stays the same size, and their levels then pass the header limit by less.
 pub fn Axis.turn_headings(edit self, other: Axis) {
   proved require not @is_squeezed
-  claim identical(self, old self) or @area_with(other) < (old self).area_with(other)
+  claim identical(self, old self)
+    or @area_with(other) < (old self).area_with(other)
+    or (@direction is :rows
+      and @area_with(other) == (old self).area_with(other)
+      and @excess() < (old self).excess())
   claim @tree() == (old self).tree()
 
-  // Turning only ever thins a row header, so just the columns' limit can stand in its way.
-  limit = if @direction is :columns and @header_limit is some(most) {
-    Int(most)
-  } else {
-    max_extent
-  }
+  limit = if @header_limit is some(most) { Int(most) } else { max_extent }
 
+  // Turning only ever thins a row header, so just the columns' limit can stand in its way.
   is_candidate = List.filled_by(@outline.nodes.size, index => {
     node = @outline.nodes[index]
     node.label.width <= @turn_up_to
       and is_narrow(node.label, @outline.body_sizes[index], @direction)
-      and has_room_to_turn(node, @placement.levels, limit)
+      and (@direction is :rows or has_room_to_turn(node, @placement.levels, limit))
   })
 
-  smaller =
-    find_smaller(@outline, @direction, is_candidate, @placement, other.placement, limit) else return
-  @placement = smaller
+  better =
+    find_better(@outline, @direction, is_candidate, @placement, other.placement, limit) else return
+  @placement = better
+}
+
+// How far the levels pass the header limit, without stretched headings.
+pub spec fn Axis.excess(self) -> Int {
+  limit = @tree().header_limit else return 0
+  excess_of(@placement, @outline, @direction, limit)
 }
 
 // Squeezes the header to its limit if it's over that, and has the labels give way.

@@ -68,11 +68,15 @@ fn lay_out_unsqueezed(rows: Tree, columns: Tree) -> Layout {
   claim result.rows.tree() == rows and result.columns.tree() == columns
   claim not result.rows.is_squeezed and not result.columns.is_squeezed
 
-  // The table is the one with every heading upright, or else it's smaller than that one.
+  // The table is the one with every heading upright, or else it's smaller than that one, or it's as
+  // large and just its rows have turned, so that their levels pass the header limit by less.
   spec upright_rows = Axis(rows, :rows)
   spec upright_columns = Axis(columns, :columns)
-  claim (identical(result.rows, upright_rows) and identical(result.columns, upright_columns))
-    or result.width() * result.height() < upright_rows.area_with(upright_columns)
+  spec saving = upright_rows.area_with(upright_columns) - result.width() * result.height()
+  claim saving > 0
+    or (saving == 0
+      and identical(result.columns, upright_columns)
+      and (identical(result.rows, upright_rows) or result.rows.excess() < upright_rows.excess()))
 
   var row_axis = Axis(rows, :rows), column_axis = Axis(columns, :columns)
 

@@ -34,9 +34,31 @@ pub fn table_area(axis: Placement, other: Placement) -> i128 {
   i128(axis.length() + other.thickness()) * i128(axis.thickness() + other.length())
 }
 
-// Returns a placement that turns some of the candidates, if it finds one that makes the table
-// smaller than `upright` does, and whose header is no thicker than `limit`.
-pub fn find_smaller(
+// How far the levels pass the limit, by their labels as they stand, without stretched headings.
+pub fn excess_of(axis: Placement, outline: Outline, direction: Direction, limit: Int) -> Int {
+  proved require axis.suits(outline, direction) and limit >= 0
+
+  if axis.thickness() <= limit { return 0 }
+  last_start = axis.levels.edges[axis.levels.last_level()]
+  max(last_start + axis.last_level_own(outline, direction) - limit, 0)
+}
+
+// The smaller table is the better one, or in a tie, the one that passes the limit by less.
+pub fn cost_of(
+  axis: Placement,
+  outline: Outline,
+  direction: Direction,
+  other: Placement,
+  limit: Int,
+) -> (i128, Int) {
+  proved require axis.suits(outline, direction) and limit >= 0
+
+  (table_area(axis, other), excess_of(axis, outline, direction, limit))
+}
+
+// Returns a placement that turns some of the candidates, if it finds one that costs less than
+// `upright` does. A row header may be thicker than `limit`, but a column header never is.
+pub fn find_better(
   outline: Outline,
   direction: Direction,
   is_candidate: [Bool],
@@ -45,14 +67,17 @@ pub fn find_smaller(
   limit: Int,
 ) -> Placement? {
   proved require upright.suits(outline, direction) and can_all_turn(outline, is_candidate)
+  proved require limit >= 0
   claim if result is some(found) {
-    found.suits(outline, direction) and found.thickness() <= limit
+    found.suits(outline, direction)
+      and (direction is :rows or max(found.thickness(), upright.thickness()) <= limit)
+      and cost_of(found, outline, direction, other, limit)
+        < cost_of(upright, outline, direction, other, limit)
   }
 
-  claim if result is some(found) { table_area(found, other) < table_area(upright, other) }
-
   // Turning never lowers a column header, so it can't bring one within its limit.
-  if upright.thickness() > limit { return none }
+  thickest = if direction is :columns { limit } else { max_extent }
+  if upright.thickness() > thickest { return none }
 
   var levels = List<Size>()
   for index, node in outline.nodes {
@@ -62,29 +87,31 @@ pub fn find_smaller(
   if levels.is_empty() { return none }
 
   // Turning a long child gains nothing unless its long parent turns too, so all are tried together.
-  upright_area = table_area(upright, other)
+  upright_cost = cost_of(upright, outline, direction, other, limit)
   var turned = Set.of(levels)
   var best = place_turning(outline, direction, is_candidate, turned)
-  if best.thickness() > limit or table_area(best, other) >= upright_area {
-    turned = Set()
-    best = copy upright
+  var best_cost = cost_of(best, outline, direction, other, limit)
+  if best.thickness() > thickest or best_cost >= upright_cost {
+    (best, best_cost, turned) = (copy upright, upright_cost, Set())
   }
 
   // Then each level is tried the other way. Upright wins a tie.
   for level in reverse levels {
-    invariant best.thickness() <= limit
+    invariant best.thickness() <= thickest
 
     var changed = copy turned
     was_turned = changed.swap_remove(level)
     if not was_turned { changed.add(level) }
     trial = place_turning(outline, direction, is_candidate, changed)
-    if trial.thickness() > limit { continue }
-    saving = table_area(best, other) - table_area(trial, other)
-    if saving > 0 or (saving == 0 and was_turned) { (best, turned) = (trial, changed) }
+    if trial.thickness() > thickest { continue }
+    cost = cost_of(trial, outline, direction, other, limit)
+    if cost < best_cost or (cost == best_cost and was_turned) {
+      (best, best_cost, turned) = (trial, cost, changed)
+    }
   }
 
   if direction is :columns { best = lower_header(outline, best) }
-  if table_area(best, other) < upright_area { best } else { none }
+  if cost_of(best, outline, direction, other, limit) < upright_cost { best } else { none }
 }
 
 fn place_turning(

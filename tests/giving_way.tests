@@ -69,3 +69,10 @@ test "it stays upright if only the total passes the limit" {
   expect as_rows(tall_group(label("T", 250), 200))
     == with_children("P 100x16 in 100", "a 100x16 in 100", "T 200x16 cut in 200")
 }
+
+test "the limit only breaks ties between the choices of levels that the search compares" {
+  total = Subtotal { label: label("T", 200), cell_size: 20 }
+  headings = group(label("P", 100), label("a", 150))
+  expect as_rows(Tree { headings, cell_size: 150, total, header_limit: 120 })
+    == ["P 16x100 sideways in 16", "a 104x16 cut in 104", "T 120x16 cut in 120"]
+}

@@ -200,8 +200,24 @@ fn lower(tree: Tree, take header: Header) -> Header {
   }
 }
 
-// Returns the levels that make the smaller table or, in a tie, the fewer. It skips `b` if that
-// would pass the columns' header limit.
+// How far the rows' levels pass their limit, by their labels as they stand and none that's
+// stretched.
+fn Header.excess(self, tree: Tree) -> Int {
+  if not @is_rows { return 0 }
+  limit = tree.header_limit else return 0
+  all = depth_first(shown_in(tree))
+  last = all.map(shown => level_of(shown)).max() else 0
+  var sizes = List.filled(last + 1, 0)
+  for shown in all {
+    if shown.path.kind is not :open and level_of(shown) < last { continue }
+    sizes[level_of(shown)] = max(sizes[level_of(shown)], @thickness_of(shown.label))
+  }
+
+  max(sizes.sum() - limit, 0)
+}
+
+// Returns the levels that make the smaller table or, in a tie, those with less excess, and then the
+// fewer. It skips `b` if that would pass the columns' header limit.
 fn better(tree: Tree, is_rows: Bool, other: Header, a: [Int], b: [Int]) -> List<Int> {
   if not is_rows
       and tree.header_limit is some(limit)
@@ -209,8 +225,9 @@ fn better(tree: Tree, is_rows: Bool, other: Header, a: [Int], b: [Int]) -> List<
     return copy a
   }
 
-  cost_of_a = (Header(tree, is_rows, a).area_with(other), a.size)
-  cost_of_b = (Header(tree, is_rows, b).area_with(other), b.size)
+  (with_a, with_b) = (Header(tree, is_rows, a), Header(tree, is_rows, b))
+  cost_of_a = (with_a.area_with(other), with_a.excess(tree), a.size)
+  cost_of_b = (with_b.area_with(other), with_b.excess(tree), b.size)
   if cost_of_a <= cost_of_b { copy a } else { copy b }
 }
 
