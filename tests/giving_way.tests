@@ -76,3 +76,25 @@ test "the limit only breaks ties between the choices of levels that the search c
   expect as_rows(Tree { headings, cell_size: 150, total, header_limit: 120 })
     == ["P 16x100 sideways in 16", "a 104x16 cut in 104", "T 120x16 cut in 120"]
 }
+
+test "a label that a squeeze has to cut takes the form that loses least" {
+  headings = group(label("P", 120, others: [(64, 32)]), label("a", 24))
+  expect as_columns(Tree { headings, cell_size: 120, header_limit: 30 })
+    == ["P 120x15 cut in 15", "a 24x15 cut in 15"]
+}
+
+test "so does one that the label limit has to cut, and the last wins a tie" {
+  headings = [
+    Heading { label: label("a", 110, others: [(200, 16)]) },
+    Heading { label: label("b", 120, others: [(110, 32)]) },
+  ]
+
+  expect as_columns(Tree { headings, cell_size: 100, label_limit: 100 })
+    == ["a 100x16 cut in 32", "b1 100x32 cut in 32"]
+}
+
+test "the largest areas are compared exactly" {
+  most = 0xffff_ffff
+  headings = [Heading { label: label("a", most, most, [(most - 1, most), (most, most)]) }]
+  expect as_rows(Tree { headings, cell_size: 1, label_limit: 1 }) == ["a1 1x{most} cut in 1"]
+}
