@@ -1,6 +1,6 @@
 // Chooses which of a label's forms to show in the room that it has, and cuts it if it must.
 import ./geometry { Direction }
-import ./tree { Label, Length, Limit, max_length }
+import ./tree { Form, Label, Length, Limit, max_length }
 
 // The most that a label may take, as it reads.
 pub data Room { width: Length, height: Length }
@@ -49,12 +49,24 @@ pub fn Fit.cut_to(self, room: Room) -> Fit {
   Fit { form: @form, width: min(@width, room.width), height: min(@height, room.height) }
 }
 
-// It's the label's first form that's within this size, or its last if none is.
-pub spec fn Fit.is_first_within(self, label: Label, width: Int, height: Int) -> Bool {
+// It's the label's first form that's within this size. If none is, it's the one that loses the
+// least area by being cut to it, the last on a tie.
+pub spec fn Fit.is_best_within(self, label: Label, width: Int, height: Int) -> Bool {
   forms = label.forms()
   chosen = forms.get(@form) else return false
-  (every i in 0..@form { forms[i].width > width or forms[i].height > height })
-    and (@form == forms.size - 1 or (chosen.width <= width and chosen.height <= height))
+  if chosen.width <= width and chosen.height <= height {
+    return every i in 0..@form { forms[i].width > width or forms[i].height > height }
+  }
+
+  every i, form in forms {
+    (form.width > width or form.height > height)
+      and area_beyond(form, width, height) >= area_beyond(chosen, width, height) + Int(i > @form)
+  }
+}
+
+// The part of a form that's past this width, and what's below this height of the rest.
+pub spec fn area_beyond(form: Form, width: Int, height: Int) -> Int {
+  max(form.width - width, 0) * form.height + min(form.width, width) * max(form.height - height, 0)
 }
 
 // It has lost just the part of its form that's beyond this size.
@@ -63,8 +75,8 @@ pub spec fn Fit.is_cut_to(self, label: Label, width: Int, height: Int) -> Bool {
   @width == min(chosen.width, width) and @height == min(chosen.height, height)
 }
 
-// An upright label takes its first form that's within both the label limit and this thickness, and
-// a sideways one its first that's within the label limit. Either is then cut to fit both.
+// An upright label takes its best form for both the label limit and this thickness, and a sideways
+// one its best for the label limit. Either is then cut to fit both.
 pub spec fn Fit.gives_way(
   self,
   label: Label,
@@ -79,9 +91,9 @@ pub spec fn Fit.gives_way(
   height = if reads_across { max_length } else { thickness }
   @is_cut_to(label, width, height)
     and if is_sideways {
-      @is_first_within(label, widest, max_length)
+      @is_best_within(label, widest, max_length)
     } else {
-      @is_first_within(label, width, height)
+      @is_best_within(label, width, height)
     }
 }
 
@@ -108,7 +120,7 @@ pub spec fn Fit.could_fit(
 }
 
 pub fn best_fit(label: Label, room: Room) -> Fit {
-  claim result.is_first_within(label, room.width, room.height)
+  claim result.is_best_within(label, room.width, room.height)
   claim result.is_cut_to(label, room.width, room.height)
 
   var fit = Fit.whole(label)

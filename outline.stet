@@ -141,7 +141,7 @@ pub spec fn Node.stands_for(self, entry: Entry, parent: Entry, usual_size: Int) 
 pub spec fn Outline.keeps_to_label_limit(self) -> Bool {
   widest = Int(@tree.label_limit else max_length)
   every i, node in @nodes {
-    node.label.is_first_within(@entries[i].label, widest, max_length)
+    node.label.is_best_within(@entries[i].label, widest, max_length)
       and node.label.is_cut_to(@entries[i].label, widest, max_length)
   }
 }
