@@ -23,12 +23,12 @@ These hold with any limits, and with or without pinning.
 15. If the levels' needs together are within the header limit, that limit cuts no label but a stretched heading's, or one that the label limit already cuts.
 
 ## Limits, in order
-1. Each label takes its first form that's within the label limit. If none is, it takes its last, cut to that width. The next steps use that size, and so does `turn_up_to`.
+1. Each label takes its first form that's within the label limit. If none is, it takes the one that loses the least area by being cut to that width, the last on a tie. The next steps use that size, and so does `turn_up_to`.
 2. Turning is chosen. A column label may turn only if its width, plus the upright heights of the levels that its cell doesn't cover, is within the columns' header limit. The search skips each choice of levels that would pass that limit, even one that would be within it once its longest labels were set upright again. The rows' header limit only breaks ties: of two choices of row levels that give the same area, the one whose levels pass it by less wins. The levels are measured by their labels as they'd then stand, without stretched headings.
 3. A header that's still over its limit is squeezed to exactly the limit. First the last level gives up what stretched headings added to it, as far as needed. That's just what's beyond its own labels as they stand, even if they stayed upright only because of that room. Then each further unit comes from the thickest level that's above its need or, if there's none, from the thickest of all. On a tie it's the one furthest from the body. A level may reach 0.
    - A label's *need* is the least thickness among its forms that are within the label limit. If it has none, or is sideways, it's the thickness that it has.
    - A level's need is the greatest among its labels, leaving out stretched headings.
-4. In a squeezed header, each upright label takes its first form that fits both the label limit and its cell's thickness, which for a stretched heading is that of all its levels. If none does, it takes its last, cut to fit both. A sideways label keeps its form, and is cut if it must be. Nothing more turns.
+4. In a squeezed header, each upright label takes its first form that fits both the label limit and its cell's thickness, which for a stretched heading is that of all its levels. If none does, it takes the one that loses the least area by being cut to fit both, the last on a tie. A sideways label keeps its form, and is cut if it must be. Nothing more turns.
 5. Rows and columns are then sized for those labels, so a wrapped label can make its rows taller.
 
 ## A pinned total

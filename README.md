@@ -99,7 +99,7 @@ fn main() {
   }
 }
 ```
-A label takes its first form that fits, or else its last, cut to fit. A cut label keeps its whole `text`, so shorten that to its `label_area` as you draw, as the demo does:
+A label takes its first form that fits, or else the one that loses the least area by being cut to fit. A cut label keeps its whole `text`, so shorten that to its `label_area` as you draw, as the demo does:
 
 ```
                          | Kettles | Coffee... | Mugs |
@@ -178,7 +178,7 @@ These hold for every pair of trees and every window, with any limits, pinned or 
 **Limits**
 - No header is thicker than its limit, and no label is wider than the label limit.
 - A header that's over its limit after turning is squeezed to exactly that limit, with the same labels sideways. Any other header is left alone.
-- A label takes its first form that's within the label limit, or else its last. For an upright label in a squeezed header, the form also has to fit across its cell.
+- A label takes its first form that's within the label limit. For an upright label in a squeezed header, the form also has to fit across its cell. If none does, it takes the one that loses the least area by being cut, the last on a tie.
 - A label is cut only as far as the label limit or a squeezed cell calls for, and never while it's upright and one of its forms would fit. `is_cut` is true exactly if it's smaller than you measured its form.
 - If the header limit could be shared among the levels so that all their labels fit, it cuts no label but a stretched heading's, or one that the label limit already cuts. That takes the turning as given.
 - The window never changes a label's form or its cutting.

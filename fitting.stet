@@ -66,6 +66,7 @@ pub spec fn Fit.is_best_within(self, label: Label, width: Int, height: Int) -> B
 
 // The part of a form that's past this width, and what's below this height of the rest.
 pub spec fn area_beyond(form: Form, width: Int, height: Int) -> Int {
+  opaque
   max(form.width - width, 0) * form.height + min(form.width, width) * max(form.height - height, 0)
 }
 
@@ -123,11 +124,38 @@ pub fn best_fit(label: Label, room: Room) -> Fit {
   claim result.is_best_within(label, room.width, room.height)
   claim result.is_cut_to(label, room.width, room.height)
 
-  var fit = Fit.whole(label)
+  var best = Fit.whole(label)
+  if best.is_within(room) { return best }
   for index, other in label.other_forms {
-    if fit.width <= room.width and fit.height <= room.height { return fit }
+    // No form so far fits, and `best` is the last of those that lose least.
+    invariant best.form <= index and not best.is_within(room)
+    invariant best.width == label.forms()[best.form].width
+    invariant best.height == label.forms()[best.form].height
+    invariant every i in 0..=index {
+      (label.forms()[i].width > room.width or label.forms()[i].height > room.height)
+        and area_beyond(label.forms()[i], room.width, room.height)
+          >= area_beyond(label.forms()[best.form], room.width, room.height) + Int(i > best.form)
+    }
+
     fit = Fit { form: index + 1, width: other.width, height: other.height }
+    if fit.is_within(room) { return fit }
+    prove label.forms()[index + 1] == other
+    if fit.loss_in(room) <= best.loss_in(room) { best = fit }
   }
 
-  fit.cut_to(room)
+  best.cut_to(room)
+}
+
+fn Fit.is_within(self, room: Room) -> Bool { @width <= room.width and @height <= room.height }
+
+// The area that it loses by being cut to the room, which may not fit in an Int.
+fn Fit.loss_in(self, room: Room) -> i128 {
+  claim every form: Form {
+    if form.width == @width and form.height == @height {
+      result == area_beyond(form, room.width, room.height)
+    }
+  }
+
+  cut = @cut_to(room)
+  i128(@width) * @height - i128(cut.width) * cut.height
 }

@@ -51,7 +51,7 @@ fn Table.cell_widths(self) -> List<Int> { @cells.map(cell => cell.whole.width) }
 
 fn Table.slot_sizes(self) -> List<Int> { @slots.map(slot => slot.whole.size()) }
 
-test "a label takes its first form within the label limit, or else its last, cut" {
+test "a label takes its first form within the label limit, or else is cut" {
   headings = leaves([
     label("a", 30, 1, [(16, 2), (10, 3), (3, 1)]),
     label("b", 25, 1, [(13, 2)]),
@@ -175,10 +175,15 @@ test "a squeezed column header takes lower forms, which can widen its columns" {
   expect shown.slot_sizes() == [5, 7] and shown.size == (13, 1003)
 }
 
-test "a form has to fit both limits, or else the last is cut to both" {
-  headings = leaves([label("a", 4, 3, [(12, 1), (5, 2)]), label("b", 4, 3, [(12, 1), (7, 3)])])
+test "a form has to fit both limits, or else the one that loses least is cut to both" {
+  headings = leaves([
+    label("a", 4, 3, [(12, 1), (5, 2)]),
+    label("b", 4, 3, [(12, 1), (7, 3)]),
+    label("c", 4, 5, [(20, 1), (7, 3)]),
+  ])
+
   shown = as_columns(Tree { headings, cell_size: 2, header_limit: 2, label_limit: 6 })
-  expect shown.labels() == ["a2 5x2 form 2", "b2 6x2 form 2 cut"]
+  expect shown.labels() == ["a2 5x2 form 2", "b 4x2 cut", "c2 6x2 form 2 cut"]
 }
 
 test "what turning the columns saves is judged before the rows are squeezed" {

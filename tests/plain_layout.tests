@@ -33,8 +33,12 @@ fn choices_of(label: Label) -> List<Choice> {
 }
 
 fn choose(label: Label, width: Int, height: Int) -> Choice {
-  cut = choices_of(label).map(choice => choice.cut_to(width, height))
-  cut.first_where(choice => not choice.is_cut) else cut[cut.size - 1]
+  all = choices_of(label)
+  cut = all.map(choice => choice.cut_to(width, height))
+  if cut.first_where(choice => not choice.is_cut) is some(whole) { return whole }
+  losses =
+    List.filled_by(all.size, i => all[i].width * all[i].height - cut[i].width * cut[i].height)
+  cut[losses.find_last_where(loss => losses.min() == loss) else panic("no forms")]
 }
 
 // Gives each label its size within the label limit, and leaves its text.
