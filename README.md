@@ -35,7 +35,7 @@ fn main() {
   columns = Tree { headings: [group("2026", ["Q1", "Q2"])], cell_size: 60, align_x: :center }
   layout = crosstab.lay_out(rows, columns)
 
-  view = layout.view(Window { width: 200, height: 60, scroll_x: 50 })
+  view = layout.view(Window { width: 200, height: 60, scroll_x: 30 })
   for cell in view.row_headings + view.column_headings {
     Console.print("{cell.text}: clip to {cell.area}, and draw in {cell.label_area}")
   }
@@ -55,7 +55,7 @@ Very deep trees cost more. `lay_out` goes over the whole tree for each level tha
 | `Heading` | A `label`. Optionally `children`, `is_collapsed`, a `subtotal`, and a `cell_size` of its own. |
 | `Subtotal` | A `label`. Optionally a `side` (`:before` or `:after`), and a `cell_size` of its own. |
 | `Label` | Its `text`, `width` and `height`. Optionally `other_forms`, best first, each a `Form` with its own `text`, `width` and `height`. |
-| `Window` | `width` and `height`, which include the headers. Optionally `scroll_x` and `scroll_y`. The end is reached at `layout.width() - window.width`, and likewise for the height. |
+| `Window` | `width` and `height`, which include the headers. Optionally `scroll_x` and `scroll_y`. The end is reached at `max(layout.width() - window.width, 0)`, and likewise for the height. |
 
 | You get | With |
 |-|-|
@@ -66,9 +66,42 @@ Very deep trees cost more. `lay_out` goes over the whole tree for each level tha
 | `BodyCell` | Its visible `area`, its `whole` area, and its `row` and `column` slots. |
 | `HeadingPath` | The `positions` and `texts` of the headings that lead there, and a `kind`: `:leaf`, `:open`, `:collapsed` or `:subtotal`. A subtotal has its group's positions and texts, and the grand total has none. |
 
-To collapse or open a group on a click, find the cell where `cell.area.has(x, y)`. If its kind is `:open` or `:collapsed`, call `tree.toggle(cell.path.positions)` and lay the table out again.
+To collapse or open a group on a click, find the cell where `cell.area.has(x, y)`. If its kind is `:open` or `:collapsed`, call `tree.toggle(cell.path.positions)`, lay the table out again, and [bring the scroll position back within range](#scrolling).
 
 A level's narrow headings turn sideways together, if that reduces the table's area. One very long label can spoil that for its level, unless `turn_up_to` or a limit rules it out. In a table with many rows turning nearly always pays, however tall the header gets, so set the columns' `header_limit` to what your window can spare, or `turn_up_to` to 0 to turn nothing. [NOTES.md](NOTES.md) has the details.
+
+## Scrolling
+A window may be scrolled past either end, which leaves that part of it blank. A new layout can make the table smaller, so bring the scroll position back within range after each one, and when the window is resized.
+
+```stet
+import local/crosstab { Heading, Label, Layout, Tree, Window }
+
+fn end_of_scrolling(layout: Layout, window: Window) -> (Int, Int) {
+  (max(layout.width() - window.width, 0), max(layout.height() - window.height, 0))
+}
+
+fn after_new_layout(layout: Layout, window: Window) -> Window {
+  (end_x, end_y) = end_of_scrolling(layout, window)
+  (scroll_x, scroll_y) = (window.scroll_x.clamp(0, end_x), window.scroll_y.clamp(0, end_y))
+  Window { ..window, scroll_x, scroll_y }
+}
+
+fn label(text: Str) -> Label { Label { text, width: 8 * text.size, height: 16 } }
+
+fn main() {
+  stores = List.filled(100, Heading { label: label("Store") })
+  groups = ["North", "South"].map(name => Heading { label: label(name), children: stores })
+  var rows = Tree { headings: groups, cell_size: 20 }
+  columns = Tree { headings: [Heading { label: label("Sales") }], cell_size: 60 }
+  var window = Window { width: 360, height: 400, scroll_y: 3000 }
+
+  // Collapsing South leaves the table 2036 high, so the scroll position becomes 1636.
+  _ = rows.toggle([1])
+  layout = crosstab.lay_out(rows, columns)
+  window = after_new_layout(layout, window)
+  for row in layout.view(window).rows { Console.print("{row.path.texts}: {row.span}") }
+}
+```
 
 ## Keeping headers within limits
 Long names can make a header fill a small window. A tree's `header_limit` is the greatest width of the row header, or height of the column header. Its `label_limit` is the greatest width of any label, as it reads. Each runs from 1 to 2^32 - 1. Any label, even a subtotal's or a total's, can have other forms, wrapped or abbreviated, for when it doesn't fit. The label itself is form 0.

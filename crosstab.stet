@@ -112,7 +112,9 @@ pub fn Layout.column_count(self) -> Size {
 }
 
 // The room for the table, including its headers, which stay at the top and the left as it scrolls.
-// Scrolling past either end just leaves part of the window blank, apart from a pinned total.
+// Scrolling past either end just leaves part of the window blank, apart from a pinned total. So
+// after each new layout, clamp scroll_y from 0 to max(layout.height() - height, 0), and scroll_x
+// likewise.
 pub data Window { width: Size, height: Size, scroll_x: Int = 0, scroll_y: Int = 0 }
 
 // What a window shows. Every position is measured from the window's top left corner.

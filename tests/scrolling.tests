@@ -5,10 +5,14 @@ import ./pixel_tables { label, leaves, one_column }
 import ./random_tables { random_pinned_trees, random_window }
 
 fn end_of_scrolling(layout: Layout, window: Window) -> (Int, Int) {
-  (layout.width() - window.width, layout.height() - window.height)
+  (max(layout.width() - window.width, 0), max(layout.height() - window.height, 0))
 }
 
-fn after_new_layout(_layout: Layout, window: Window) -> Window { window }
+fn after_new_layout(layout: Layout, window: Window) -> Window {
+  (end_x, end_y) = end_of_scrolling(layout, window)
+  (scroll_x, scroll_y) = (window.scroll_x.clamp(0, end_x), window.scroll_y.clamp(0, end_y))
+  Window { ..window, scroll_x, scroll_y }
+}
 
 test "a group that's collapsed while scrolled far down is still in sight" {
   group = Heading { label: label("P", 40), children: leaves(100, 40) }
