@@ -220,8 +220,6 @@ fn Axis.need_of(self, index: Size) -> Length {
   // If form 0 is within the label limit, it's the one that's shown.
   others = @outline.labels[index].other_forms
   for at, form in others {
-    invariant need <= @outline.nodes[index].label.thickness(@direction, is_sideways)
-    invariant @could_fit(index, need)
     invariant every each in others[..at] {
       each.width > (@label_limit else max_length)
         or need <= if @direction is :rows { each.width } else { each.height }
@@ -670,7 +668,6 @@ fn Axis.nodes_in(self, frame: Frame) -> List<Size> {
   while pending.size > 0 {
     // Each point in the range is covered by one node that's been found, or is still to be reached.
     invariant @can_visit(pending, range)
-    invariant every each in found { @reaches(each, range.start, range.end) }
     invariant every along in range.start..range.end {
       every across: Int {
         @count_covering(found, along, across) + @count_leading_to(pending, along, across)

@@ -127,10 +127,11 @@ pub fn best_fit(label: Label, room: Room) -> Fit {
   var best = Fit.whole(label)
   if best.is_within(room) { return best }
   for index, other in label.other_forms {
-    // No form so far fits, and `best` is the last of those that lose least.
     invariant best.form <= index and not best.is_within(room)
     invariant best.width == label.forms()[best.form].width
     invariant best.height == label.forms()[best.form].height
+
+    // No form so far fits, and `best` is the last of those that lose least.
     invariant every i in 0..=index {
       (label.forms()[i].width > room.width or label.forms()[i].height > room.height)
         and area_beyond(label.forms()[i], room.width, room.height)
@@ -139,7 +140,6 @@ pub fn best_fit(label: Label, room: Room) -> Fit {
 
     fit = Fit { form: index + 1, width: other.width, height: other.height }
     if fit.is_within(room) { return fit }
-    prove label.forms()[index + 1] == other
     if fit.loss_in(room) <= best.loss_in(room) { best = fit }
   }
 

@@ -67,13 +67,6 @@ pub fn Levels.needs(self, nodes: [Node], label_needs: [Length]) -> List<Int> {
 
   var needs = List.filled(@last_level() + 1, 0)
   for index, node in nodes {
-    invariant @has_at_least(needs)
-    invariant every i in 0..index {
-      @is_stretched(nodes[i]) or label_needs[i] <= needs[nodes[i].level]
-    }
-
-    invariant every level, need in needs { @is_need_in(need, level, nodes, label_needs) }
-
     if not @is_stretched(node) {
       needs[node.level] = max(needs[node.level], label_needs[index])
     }

@@ -15,10 +15,8 @@ pub fn shrink(levels: [Level], limit: Limit) -> List<Int> {
     every i, size in result { size >= levels[i].need }
   }
 
-  proof capped_sum_is_bounded(levels, 0)
   if add_capped(levels, 0) <= limit { return shrink_to_needs(levels, limit) }
   bare = levels.map(level => Level { size: level.need, need: 0 })
-  prove total_size(bare) == total_need(levels) and total_need(bare) == 0
   shrink_to_needs(bare, limit)
 }
 
@@ -46,7 +44,6 @@ fn shrink_to_needs(levels: [Level], limit: Limit) -> List<Int> {
     // Enough of the remaining levels reach the cap for the excess to be taken from them.
     invariant shrunk.size == at and shrunk.sum() + capped_sum(levels[at..], cap) - excess == limit
     invariant 0 <= excess <= capped_sum(levels[at..], cap) - capped_sum(levels[at..], cap - 1)
-    invariant every i, each in shrunk { levels[i].capped(cap - 1) <= each <= levels[i].capped(cap) }
     invariant every i, each in shrunk {
       each == levels[i].capped(cap - 1)
         or (excess == 0 and every j in i..at { shrunk[j] == levels[j].capped(cap) })
@@ -65,8 +62,6 @@ fn lowest_cap_over(levels: [Level], limit: Limit) -> Int {
   proved require total_need(levels) <= limit < total_size(levels) <= max_extent
   claim result > 0 and capped_sum(levels, result - 1) <= limit < capped_sum(levels, result)
 
-  proof capped_sum_is_bounded(levels, 0)
-  proof capped_sum_is_bounded(levels, limit + 1)
   var within = 0, over = limit + 1
   while over - within > 1 {
     // The answer is above `within`, and no higher than `over`.

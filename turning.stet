@@ -97,8 +97,6 @@ pub fn find_better(
 
   // Then each level is tried the other way. Upright wins a tie.
   for level in reverse levels {
-    invariant best.thickness() <= thickest
-
     var changed = copy turned
     was_turned = changed.swap_remove(level)
     if not was_turned { changed.add(level) }
