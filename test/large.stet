@@ -95,6 +95,24 @@ fn million_rows_pinned() {
   check(layout.row_count() == 1_010_101 and layout.column_count() == 10_101, "counts")
 }
 
+// The labels are about as wide as they can be. The total leaves turning no area to save, and only
+// the turned groups and the leaves' short forms fit the limit.
+fn million_rows_with_widest_labels() {
+  most = 0xffff_ffff
+  other_forms = [Form { text: "Short", width: most - 80, height: 16 }]
+  leaf = Heading { label: Label { text: "Leaf", width: most - 50, height: 16, other_forms } }
+  group = Heading { label: label("Group"), children: List.filled(1000, leaf) }
+  total = Subtotal { label: Label { text: "Total", width: most, height: 16 } }
+  rows = Tree { headings: List.filled(1000, group), cell_size: 20, total, header_limit: most - 60 }
+
+  start = Clock.monotonic()
+  layout = crosstab.lay_out(rows, Tree { headings: headings(3, 1), cell_size: 90 })
+  Console.print("The widest labels: {Clock.monotonic() - start}")
+  cells = layout.view(Window { width: layout.width(), height: 1080 }).row_headings
+  check(cells[0].is_sideways and cells[1].form == 1, "forms")
+  check(not cells.any(cell => cell.is_cut), "cutting")
+}
+
 fn deep_rows() {
   depth = 3000
   var top = Heading { label: label("Leaf") }
@@ -145,6 +163,7 @@ fn main() {
   // That squeezes the row header, and is just enough for every column label to turn.
   million_rows("Within limits", header_limit: 96, label_limit: 75)
   million_rows_pinned()
+  million_rows_with_widest_labels()
   deep_rows()
   deepest_rows()
 }
