@@ -43,21 +43,24 @@ pub fn excess_of(axis: Placement, outline: Outline, direction: Direction, limit:
   max(last_start + axis.last_level_own(outline, direction) - limit, 0)
 }
 
-// The smaller table is the better one, or in a tie, the one that passes the limit by less.
-pub fn cost_of(
-  axis: Placement,
+// The area that a change saves or, if that's the same, how much less the levels pass the limit.
+pub fn saving_of(
+  before: Placement,
+  after: Placement,
   outline: Outline,
   direction: Direction,
   other: Placement,
   limit: Int,
-) -> (i128, Int) {
-  proved require axis.suits(outline, direction) and limit >= 0
+) -> i128 {
+  proved require before.suits(outline, direction) and after.suits(outline, direction) and limit >= 0
 
-  (table_area(axis, other), excess_of(axis, outline, direction, limit))
+  area = table_area(before, other) - table_area(after, other)
+  if area != 0 { return area }
+  excess_of(before, outline, direction, limit) - excess_of(after, outline, direction, limit)
 }
 
-// Returns a placement that turns some of the candidates, if it finds one that costs less than
-// `upright` does. A row header may be thicker than `limit`, but a column header never is.
+// Returns a placement that turns some of the candidates, if it finds one with a saving over
+// `upright`. A row header may be thicker than `limit`, but a column header never is.
 pub fn find_better(
   outline: Outline,
   direction: Direction,
@@ -71,8 +74,7 @@ pub fn find_better(
   claim if result is some(found) {
     found.suits(outline, direction)
       and (direction is :rows or max(found.thickness(), upright.thickness()) <= limit)
-      and cost_of(found, outline, direction, other, limit)
-        < cost_of(upright, outline, direction, other, limit)
+      and saving_of(upright, found, outline, direction, other, limit) > 0
   }
 
   // Turning never lowers a column header, so it can't bring one within its limit.
@@ -87,12 +89,12 @@ pub fn find_better(
   if levels.is_empty() { return none }
 
   // Turning a long child gains nothing unless its long parent turns too, so all are tried together.
-  upright_cost = cost_of(upright, outline, direction, other, limit)
   var turned = Set.of(levels)
   var best = place_turning(outline, direction, is_candidate, turned)
-  var best_cost = cost_of(best, outline, direction, other, limit)
-  if best.thickness() > thickest or best_cost >= upright_cost {
-    (best, best_cost, turned) = (copy upright, upright_cost, Set())
+  if best.thickness() > thickest
+      or saving_of(upright, best, outline, direction, other, limit) <= 0 {
+    turned = Set()
+    best = copy upright
   }
 
   // Then each level is tried the other way. Upright wins a tie.
@@ -102,14 +104,12 @@ pub fn find_better(
     if not was_turned { changed.add(level) }
     trial = place_turning(outline, direction, is_candidate, changed)
     if trial.thickness() > thickest { continue }
-    cost = cost_of(trial, outline, direction, other, limit)
-    if cost < best_cost or (cost == best_cost and was_turned) {
-      (best, best_cost, turned) = (trial, cost, changed)
-    }
+    saving = saving_of(best, trial, outline, direction, other, limit)
+    if saving > 0 or (saving == 0 and was_turned) { (best, turned) = (trial, changed) }
   }
 
   if direction is :columns { best = lower_header(outline, best) }
-  if cost_of(best, outline, direction, other, limit) < upright_cost { best } else { none }
+  if saving_of(upright, best, outline, direction, other, limit) > 0 { best } else { none }
 }
 
 fn place_turning(
