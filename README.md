@@ -245,6 +245,7 @@ Random tables and windows are compared, field by field, with [a slow, plain layo
 - That turning changes no row's height in a table without limits.
 - That no sideways column heading makes the table taller without making it narrower.
 - That asking for pinning leaves the layout itself as it was: its sizes and places, and each label's form, cutting and turning.
+- That the [scrolling example](#scrolling) leaves no blank that the table could fill.
 - The order of the cells and slots in a view's lists.
 
-A script lays out and views a million rows, with and without limits and pinned totals, and trees that are 3,000 and two million levels deep.
+A script lays out and views a million rows, with and without limits and pinned totals and with the widest labels, and trees that are 3,000 and two million levels deep.

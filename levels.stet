@@ -67,7 +67,7 @@ pub fn Levels.needs(self, nodes: [Node], label_needs: [Length]) -> List<Int> {
 
   var needs = List.filled(@last_level() + 1, 0)
   for index, node in nodes {
-    if not @is_stretched(node) {
+    if node.kind is :open or node.level == @last_level() {
       needs[node.level] = max(needs[node.level], label_needs[index])
     }
   }
@@ -155,7 +155,7 @@ proof fn levels_add_up(edges: [Int], needs: [Int], levels: [Level], count: Int) 
 pub fn Levels.last_level(self) -> Size { @edges.size - 2 }
 
 // Whether a heading covers more levels than its own, to reach the body.
-pub fn Levels.is_stretched(self, node: Node) -> Bool {
+pub spec fn Levels.is_stretched(self, node: Node) -> Bool {
   node.kind is not :open and node.level != @last_level()
 }
 
