@@ -1,15 +1,7 @@
 // Examples of header limits, label limits and other forms.
-import crosstab { Form, Heading, HeadingCell, Label, Slot, Subtotal, Tree, lay_out }
+import crosstab { Heading, HeadingCell, Label, Slot, Subtotal, Tree, lay_out }
+import ./pixel_tables { label }
 import ./random_tables { whole_window }
-
-// The other forms of "a" have the texts "a1", "a2" and so on.
-fn label(text: Str, width: Int, height: Int, others: [(Int, Int)] = []) -> Label {
-  other_forms = List.filled_by(others.size, i => {
-    Form { text: "{text}{i + 1}", width: others[i].0, height: others[i].1 }
-  })
-
-  Label { text, width, height, other_forms }
-}
 
 fn leaves(labels: [Label]) -> List<Heading> { labels.map(each => Heading { label: each }) }
 
