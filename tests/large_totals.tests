@@ -1,12 +1,12 @@
 // Examples of totals that would take too much of a window to be pinned in it.
 import crosstab { Slot, Span, Subtotal, Tree, Window, lay_out }
-import ./pixel_tables { label, leaves, many_rows, one_column }
+import ./example_tables { alike, label, leaves, many_rows, one_column }
 
 fn indexes(slots: [Slot]) -> List<Int> { slots.map(slot => slot.index) }
 
 test "a total column is only pinned where it takes at most half of the room" {
   total = Subtotal { label: label("Total", 240) }
-  columns = Tree { headings: leaves(12, 24), cell_size: 60, total, turn_up_to: 0 }
+  columns = Tree { headings: leaves(alike(12, 24)), cell_size: 60, total, turn_up_to: 0 }
   plain = lay_out(many_rows(), columns)
   pinned = lay_out(many_rows(), Tree { ..columns, is_total_pinned: true })
   expect pinned.width() == 1080
@@ -22,7 +22,7 @@ test "a total column is only pinned where it takes at most half of the room" {
 
 test "a total row is only pinned where it takes at most half of the room" {
   total = Subtotal { label: label("Total", 40), side: :before }
-  rows = Tree { headings: leaves(12, 40), cell_size: 20, total }
+  rows = Tree { headings: leaves(alike(12, 40)), cell_size: 20, total }
   pinned = lay_out(Tree { ..rows, is_total_pinned: true }, one_column())
 
   tall = pinned.view(Window { width: 100, height: 56, scroll_y: 100 }).rows

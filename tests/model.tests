@@ -1,8 +1,9 @@
 // Checks whole tables against a plain walk over the trees that they were made from.
 import crosstab { HeadingCell, Rect, Slot, Tree, lay_out }
 import random
+import ./example_tables { whole_window }
 import ./plain_walk { Shown, shown_in }
-import ./random_tables { random_tree, whole_window }
+import ./random_tables { random_tree }
 
 // One header of a whole table. Its rectangles are flipped if need be, to look like a column
 // header's.

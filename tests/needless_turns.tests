@@ -1,7 +1,8 @@
 // Checks that no heading is turned at a pure loss, without knowing how the package chose them.
 import crosstab { Heading, Label, Subtotal, Tree, lay_out }
 import random
-import ./random_tables { random_tree, whole_window }
+import ./example_tables { whole_window }
+import ./random_tables { random_tree }
 
 // Returns a tree that has these labels measured sideways, and leaves nothing for the package to
 // turn.

@@ -1,7 +1,8 @@
 // Checks what has to hold of pinned totals on random tables, without knowing where they're put.
 import crosstab { HeadingCell, HeadingPath, Layout, Slot, Span, Tree, Window, lay_out }
 import random
-import ./random_tables { random_pinned_trees, random_window, whole_window }
+import ./example_tables { whole_window }
+import ./random_tables { random_pinned_trees, random_window }
 
 fn is_pinned(path: HeadingPath, tree: Tree) -> Bool {
   tree.is_total_pinned and path.positions.is_empty()

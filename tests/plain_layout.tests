@@ -2,10 +2,9 @@
 // The other tests check that an answer is allowed, and this one that it's exactly the right one.
 import crosstab { Align, Form, HeadingCell, Label, Rect, Slot, Span, Tree, Window, lay_out }
 import random
+import ./example_tables { whole_window }
 import ./plain_walk { Shown, depth_first, level_of, shown_in }
-import ./random_tables {
-  change_labels, random_pinned_trees, random_trees, random_window, whole_window,
-}
+import ./random_tables { change_labels, random_pinned_trees, random_trees, random_window }
 
 // These are keyed by a label's text, which is unique in a random tree.
 type Sizes = Map<Text, Int>

@@ -126,7 +126,3 @@ pub fn random_window(edit rng: Rng, layout: Layout) -> Window {
     scroll_y: rng.below(layout.height() - layout.header_height() + 8) - 4,
   }
 }
-
-pub fn whole_window(layout: Layout) -> Window {
-  Window { width: layout.width(), height: layout.height() }
-}

@@ -1,7 +1,7 @@
 // Scrolls as the README tells a caller to. Keep these two functions in step with it.
-import crosstab { Heading, Layout, Slot, Span, Tree, Window, lay_out }
+import crosstab { Layout, Slot, Span, Tree, Window, lay_out }
 import random
-import ./pixel_tables { label, leaves, one_column }
+import ./example_tables { alike, group, label, leaves, one_column }
 import ./random_tables { random_pinned_trees, random_window }
 
 fn end_of_scrolling(layout: Layout, window: Window) -> (Int, Int) {
@@ -15,8 +15,8 @@ fn after_new_layout(layout: Layout, window: Window) -> Window {
 }
 
 test "a group that's collapsed while scrolled far down is still in sight" {
-  group = Heading { label: label("P", 40), children: leaves(100, 40) }
-  var rows = Tree { headings: [group, group], cell_size: 20 }
+  parent = group(label("P", 40), alike(100, 40))
+  var rows = Tree { headings: [parent, parent], cell_size: 20 }
   expect rows.toggle([1])
   layout = lay_out(rows, one_column())
   window = after_new_layout(layout, Window { width: 360, height: 400, scroll_y: 3000 })
@@ -27,7 +27,7 @@ test "a group that's collapsed while scrolled far down is still in sight" {
 }
 
 test "a table that's smaller than its window doesn't scroll" {
-  layout = lay_out(Tree { headings: leaves(3, 40), cell_size: 20 }, one_column())
+  layout = lay_out(Tree { headings: leaves(alike(3, 40)), cell_size: 20 }, one_column())
   expect end_of_scrolling(layout, Window { width: 360, height: 400 }) == (0, 0)
 }
 

@@ -1,7 +1,8 @@
 // Checks scrolled windows, point by point, against the whole table.
 import crosstab { HeadingCell, Rect, View, lay_out }
 import random
-import ./random_tables { random_trees, random_window, whole_window }
+import ./example_tables { whole_window }
+import ./random_tables { random_trees, random_window }
 
 // Names everything in the view that covers a point.
 fn covering(view: View, x: Int, y: Int) -> List<Text> {

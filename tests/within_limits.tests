@@ -1,8 +1,9 @@
 // Checks what has to hold with any limits, without knowing how the package chose forms or levels.
 import crosstab { Form, HeadingCell, Label, Limit, Tree, lay_out }
 import random
+import ./example_tables { whole_window }
 import ./plain_walk { Shown, depth_first, level_of, shown_in }
-import ./random_tables { change_labels, random_tree, random_trees, whole_window, with_random_forms }
+import ./random_tables { change_labels, random_tree, random_trees, with_random_forms }
 
 fn check_labels(tree: Tree, siblings: [Shown], cells: [HeadingCell]) {
   for shown in siblings {
