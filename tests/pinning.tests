@@ -1,26 +1,25 @@
-// Examples of pinned totals. Every label is 4 by 4.
+// Examples of pinned totals.
 import crosstab {
-  Heading, HeadingPath, Label, Rect, Side, Slot, Span, Subtotal, Tree, View, Window, lay_out,
+  HeadingPath, Label, Rect, Side, Slot, Span, Subtotal, Tree, View, Window, lay_out,
 }
+import ./example_tables { alike, group, label, leaves, many_rows, one_column }
 
-fn label(text: Str) -> Label { Label { text, width: 4, height: 4 } }
+fn square(text: Str) -> Label { label(text, 4, 4) }
 
-fn leaves(texts: [Str]) -> List<Heading> { texts.map(text => Heading { label: label(text) }) }
+fn small_column() -> Tree { Tree { headings: leaves([square("x")]), cell_size: 20 } }
 
-// With one column, the row header is 8 wide, the column header is 4 high and the table is 28 by 64.
+// With that column, the row header is 8 wide, the column header 4 high and the table 28 by 64.
 fn pinned_rows(side: Side = :after) -> Tree {
   Tree {
-    headings: [Heading { label: label("P"), children: leaves(["a", "b", "c", "d", "e"]) }],
+    headings: [group(square("P"), ["a", "b", "c", "d", "e"].map(square))],
     cell_size: 10,
-    total: Subtotal { label: label("Total"), side },
+    total: Subtotal { label: square("Total"), side },
     is_total_pinned: true,
   }
 }
 
-fn one_column() -> Tree { Tree { headings: leaves(["x"]), cell_size: 20 } }
-
 fn view_of(rows: Tree, scroll_y: Int, height: Size = 34) -> View {
-  lay_out(rows, one_column()).view(Window { width: 28, height, scroll_y })
+  lay_out(rows, small_column()).view(Window { width: 28, height, scroll_y })
 }
 
 fn is_as_unpinned(rows: Tree, scroll_y: Int, height: Size = 34) -> Bool {
@@ -44,7 +43,7 @@ test "a total after the rows is held against the bottom edge, with its heading a
   expect heading.area == Rect { x: 0, y: 24, width: 8, height: 10 } == heading.whole
   expect cell.area == Rect { x: 8, y: 24, width: 20, height: 10 } == cell.whole
 
-  layout = lay_out(pinned_rows(), one_column())
+  layout = lay_out(pinned_rows(), small_column())
   expect (layout.width(), layout.height(), layout.row_count()) == (28, 64, 6)
 }
 
@@ -83,7 +82,7 @@ test "a total before the rows is held beneath the column header" {
 }
 
 test "two pinned totals meet in one body cell" {
-  columns = Tree { ..pinned_rows(), headings: leaves(["x", "y", "z"]), cell_size: 20 }
+  columns = Tree { ..pinned_rows(), headings: leaves(["x", "y", "z"].map(square)), cell_size: 20 }
   window = Window { width: 58, height: 34, scroll_x: 5, scroll_y: 5 }
   view = lay_out(pinned_rows(), columns).view(window)
   expect spans(view.columns) == ["x 8..23", "y 23..38", "Total 38..58"]
@@ -97,7 +96,7 @@ test "two pinned totals meet in one body cell" {
 
 test "a tree without a total ignores pinning, and a group's subtotal isn't pinned" {
   var rows = Tree { ..pinned_rows(), total: none }
-  rows.headings[0].subtotal = Subtotal { label: label("Sum") }
+  rows.headings[0].subtotal = Subtotal { label: square("Sum") }
   expect spans(view_of(rows, 0).rows) == ["a 4..14", "b 14..24", "c 24..34"]
   expect is_as_unpinned(rows, 0)
 }
@@ -118,6 +117,38 @@ test "a total that the window has too little room for scrolls with the rest" {
 
   no_room = view_of(pinned_rows(side), 25, height: each(0, 3, 4))
   expect no_room.rows.is_empty() and no_room.row_headings.is_empty()
+}
+
+fn indexes(slots: [Slot]) -> List<Int> { slots.map(slot => slot.index) }
+
+test "a total column is only pinned where it takes at most half of the room" {
+  total = Subtotal { label: label("Total", 240) }
+  columns = Tree { headings: leaves(alike(12, 24)), cell_size: 60, total, turn_up_to: 0 }
+  plain = lay_out(many_rows(), columns)
+  pinned = lay_out(many_rows(), Tree { ..columns, is_total_pinned: true })
+  expect pinned.width() == 1080
+
+  (width, scroll_x, first, count) = each((360, 0, 0, 4), (360, 300, 5, 4), (599, 0, 0, 8))
+  window = Window { width, height: 400, scroll_x }
+  expect indexes(pinned.view(window).columns) == List.filled_by(count, i => first + i)
+  expect pinned.view(window) == plain.view(window)
+
+  wide = pinned.view(Window { width: 600, height: 400 }).columns
+  expect indexes(wide) == [0, 1, 2, 3, 12] and wide[4].span == Span { start: 360, end: 600 }
+}
+
+test "a total row is only pinned where it takes at most half of the room" {
+  total = Subtotal { label: label("Total", 40), side: :before }
+  rows = Tree { headings: leaves(alike(12, 40)), cell_size: 20, total }
+  pinned = lay_out(Tree { ..rows, is_total_pinned: true }, one_column())
+
+  tall = pinned.view(Window { width: 100, height: 56, scroll_y: 100 }).rows
+  expect tall.map(row => (row.index, row.span.start, row.span.end)) == [(0, 16, 36), (6, 36, 56)]
+
+  window = Window { width: 100, height: 55, scroll_y: 100 }
+  short = pinned.view(window).rows
+  expect short.map(row => (row.index, row.span.start, row.span.end)) == [(5, 16, 36), (6, 36, 55)]
+  expect pinned.view(window) == lay_out(rows, one_column()).view(window)
 }
 
 test "no scroll position is too far for a pinned total" {
