@@ -1,5 +1,6 @@
-// A slow, plain version of the whole package, which follows NOTES.md and shares no code with it.
-// The other tests check that an answer is allowed, and this one that it's exactly the right one.
+// The model: a slow, plain version of the whole package, which follows README.md and NOTES.md and
+// shares no code with it. The other random tests check that an answer is allowed, and this one that
+// it's exactly the right one.
 import crosstab { Align, Form, HeadingCell, Label, Rect, Slot, Span, Tree, Window, lay_out }
 import random
 import ./example_tables { whole_window }

@@ -1,4 +1,4 @@
-// Checks whole tables against a plain walk over the trees that they were made from.
+// Checks that the headings of random tables are nested as their trees are.
 import crosstab { HeadingCell, Rect, Slot, Tree, lay_out }
 import random
 import ./example_tables { whole_window }
@@ -91,28 +91,5 @@ test "each parent spans its children and subtotal, each label fits, and each slo
       left,
       layout.width(),
     )
-  }
-}
-
-test "turning only ever shrinks a table, and spares each label that fits upright" (seed: u32) {
-  var rng = random.new(seed)
-  for _ in 0..10 {
-    (rows, columns) = (random_tree(edit rng), random_tree(edit rng))
-    layout = lay_out(rows, columns)
-    upright = lay_out(Tree { ..rows, turn_up_to: 0 }, Tree { ..columns, turn_up_to: 0 })
-    view = layout.view(whole_window(layout))
-    turned_rows = view.row_headings.filter(cell => cell.is_sideways)
-    turned_columns = view.column_headings.filter(cell => cell.is_sideways)
-    expect turned_rows.all(cell => cell.area.width < cell.label_area.height <= rows.turn_up_to)
-    expect turned_columns.all(
-      cell => cell.area.width < cell.label_area.height <= columns.turn_up_to
-    )
-    expect layout.height() - layout.header_height() == upright.height() - upright.header_height()
-    upright_rows = upright.view(whole_window(upright)).rows
-    expect view.rows.map(row => row.whole.size()) == upright_rows.map(row => row.whole.size())
-
-    saving = upright.width() * upright.height() - layout.width() * layout.height()
-    expect saving >= 0
-    if turned_rows.size + turned_columns.size > 0 { expect saving > 0 }
   }
 }

@@ -1,4 +1,5 @@
-// Checks what has to hold with any limits, without knowing how the package chose forms or levels.
+// Checks what has to hold with any limits on random tables, without knowing how the package chose
+// forms or levels.
 import crosstab { Form, HeadingCell, Label, Limit, Tree, lay_out }
 import random
 import ./example_tables { whole_window }

@@ -1,4 +1,4 @@
-// Checks scrolled windows, point by point, against the whole table.
+// Checks random windows, point by point, against the whole table.
 import crosstab { HeadingCell, Rect, View, lay_out }
 import random
 import ./example_tables { whole_window }
