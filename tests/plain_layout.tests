@@ -1,9 +1,11 @@
 // The model: a slow, plain version of the whole package, which follows README.md and NOTES.md and
 // shares no code with it. The other random tests check that an answer is allowed, and this one that
 // it's exactly the right one.
-import crosstab { Align, Form, HeadingCell, Label, Rect, Slot, Span, Tree, Window, lay_out }
-import random
-import ./example_tables { whole_window }
+import crosstab {
+  Align, Form, Heading, HeadingCell, Label, Rect, Slot, Span, Subtotal, Tree, Window, lay_out,
+}
+import random { Rng }
+import ./example_tables { group, label, whole_window }
 import ./plain_walk { Shown, depth_first, level_of, shown_in }
 import ./random_tables { change_labels, random_pinned_trees, random_trees, random_window }
 
@@ -409,46 +411,48 @@ fn Header.view(
   (cells, slots.filter(slot => slot.span.start < slot.span.end))
 }
 
+// Compares the whole table, and two random windows, with the model's.
+fn check_table(edit rng: Rng, row_tree: Tree, column_tree: Tree) {
+  (sized_rows, sized_columns) = (within_label_limit(row_tree), within_label_limit(column_tree))
+  var rows = turn(sized_rows, true, Header(sized_columns, false, []))
+  var columns = lower(sized_columns, turn(sized_columns, false, rows))
+  (row_choices, column_choices) = (rows.give_way(row_tree), columns.give_way(column_tree))
+  (left, top) = (rows.thickness(), columns.thickness())
+
+  layout = lay_out(row_tree, column_tree)
+  expect (layout.header_width(), layout.header_height()) == (left, top)
+  expect (layout.width(), layout.height()) == (left + columns.length(), top + rows.length())
+
+  windows = [whole_window(layout), random_window(edit rng, layout), random_window(edit rng, layout)]
+  for window in windows {
+    view = layout.view(window)
+    expect view.corner
+      == Rect { x: 0, y: 0, width: min(left, window.width), height: min(top, window.height) }
+    expect (view.row_headings, view.rows) == rows.view(row_tree, row_choices, top, window)
+    expect (view.column_headings, view.columns)
+      == columns.view(column_tree, column_choices, left, window)
+
+    body = view.body()
+    expect body.size == view.rows.size * view.columns.size
+    for at, cell in body {
+      (row, column) = (view.rows[at / view.columns.size], view.columns[at % view.columns.size])
+      expect cell.row == row and cell.column == column
+      expect cell.area == rect(column.span, row.span)
+        and cell.whole == rect(column.whole, row.whole)
+    }
+  }
+}
+
 fn check_tables(seed: u32, has_limits: Bool = false, has_pins: Bool = false) {
   var rng = random.new(seed)
   for _ in 0..3 {
-    (row_tree, column_tree) = if has_pins {
+    (rows, columns) = if has_pins {
       random_pinned_trees(edit rng, has_limits)
     } else {
       random_trees(edit rng, has_limits)
     }
 
-    (sized_rows, sized_columns) = (within_label_limit(row_tree), within_label_limit(column_tree))
-    var rows = turn(sized_rows, true, Header(sized_columns, false, []))
-    var columns = lower(sized_columns, turn(sized_columns, false, rows))
-    (row_choices, column_choices) = (rows.give_way(row_tree), columns.give_way(column_tree))
-    (left, top) = (rows.thickness(), columns.thickness())
-
-    layout = lay_out(row_tree, column_tree)
-    expect (layout.header_width(), layout.header_height()) == (left, top)
-    expect (layout.width(), layout.height()) == (left + columns.length(), top + rows.length())
-
-    for window in [
-      whole_window(layout),
-      random_window(edit rng, layout),
-      random_window(edit rng, layout),
-    ] {
-      view = layout.view(window)
-      expect view.corner
-        == Rect { x: 0, y: 0, width: min(left, window.width), height: min(top, window.height) }
-      expect (view.row_headings, view.rows) == rows.view(row_tree, row_choices, top, window)
-      expect (view.column_headings, view.columns)
-        == columns.view(column_tree, column_choices, left, window)
-
-      body = view.body()
-      expect body.size == view.rows.size * view.columns.size
-      for at, cell in body {
-        (row, column) = (view.rows[at / view.columns.size], view.columns[at % view.columns.size])
-        expect cell.row == row and cell.column == column
-        expect cell.area == rect(column.span, row.span)
-          and cell.whole == rect(column.whole, row.whole)
-      }
-    }
+    check_table(edit rng, rows, columns)
   }
 }
 
@@ -462,7 +466,37 @@ test "with pinned totals too, every view is exactly the one that a plain layout 
   check_tables(seed, has_limits: each(false, true), has_pins: true)
 }
 
+// That tie seldom changes where the search ends, so random tables would miss it. Here it does.
 test "upright wins a tie with turning all the levels together" {
-  // That tie seldom changes where the search ends. With this seed, it does.
-  check_tables(196_707)
+  rows: List<Heading> = [
+    Heading { label: label("a", 8, 2), cell_size: 4 },
+    Heading {
+      label: label("b", 11, 0),
+      children: [group(label("c", 0, 0), [label("d", 3, 1), label("e", 10, 1), label("f", 12, 1)])],
+      subtotal: Subtotal { label: label("g", 0, 1) },
+    },
+    Heading { label: label("h", 1, 2) },
+    Heading { ..group(label("i", 1, 0), [label("j", 5, 0)]), is_collapsed: true, cell_size: 5 },
+  ]
+
+  var first = group(label("B", 8, 2), [label("C", 2, 2), label("D", 7, 2), label("E", 7, 2)])
+  first.children[0].cell_size = 4
+  first.children[2].cell_size = 5
+  first.subtotal = Subtotal { label: label("F", 8, 2) }
+  second = group(label("H", 9, 1), [label("I", 10, 2)])
+  var third = group(label("J", 7, 0), [label("K", 0, 2), label("L", 9, 1)])
+  third.children[0].cell_size = 1
+  columns: List<Heading> = [
+    Heading { label: label("A", 1, 2), children: [first] },
+    Heading { label: label("G", 0, 0), children: [second, third] },
+    Heading { label: label("M", 11, 2), cell_size: 5 },
+    Heading { label: label("N", 4, 2) },
+  ]
+
+  row_tree = Tree { headings: rows, cell_size: 3, align_x: :center, align_y: :center }
+  column_tree = Tree { headings: columns, cell_size: 2, align_y: :end }
+  expect lay_out(row_tree, column_tree).header_height() == 6
+
+  var rng = random.new(1)
+  check_table(edit rng, row_tree, column_tree)
 }
