@@ -89,6 +89,29 @@ test "a stretched column label may turn in the room of all the levels that it co
   expect shown.labels == ["P 1x3 in 3", "a 9x1 in 6", "b 1x9 sideways in 9"]
 }
 
+test "a column label that has no room to turn takes its short form only for a label limit" {
+  headings = leaves([label("a", 400, others: [(56, 16)])])
+  tree = Tree { headings, cell_size: 60, header_limit: 100 }
+  wide = as_columns(tree)
+  expect wide.labels == ["a 400x16 in 16"] and wide.slot_sizes() == [400]
+
+  short = as_columns(Tree { ..tree, label_limit: 100 })
+  expect short.labels == ["a1 56x16 form 1 in 16"] and short.slot_sizes() == [60]
+}
+
+test "a sideways row label can leave room for wrapped forms, which makes the rows taller" {
+  children = List.filled(12, label("a", 144, others: [(72, 32), (32, 16)]))
+  tree = Tree { headings: [group(label("P", 40), children)], cell_size: 20, header_limit: 100 }
+  turned = as_rows(tree)
+  expect turned.labels
+    == ["P 16x40 sideways in 16"] + List<Text>.filled(12, "a1 72x32 form 1 in 84")
+  expect turned.size == (160, 400)
+
+  upright = as_rows(Tree { ..tree, turn_up_to: 0 })
+  expect upright.labels == ["P 40x16 in 40"] + List<Text>.filled(12, "a2 32x16 form 2 in 60")
+  expect upright.size == (160, 256)
+}
+
 test "what turning the columns saves is judged before the rows are squeezed" {
   // Beside a row header that's 1 wide, turning would take the table from 9 by 11 to 2 by 18.
   rows = Tree { headings: leaves([label("row", 99, 1)]), cell_size: 10, header_limit: 1 }

@@ -2,7 +2,7 @@
 import crosstab {
   HeadingPath, Label, Rect, Side, Slot, Span, Subtotal, Tree, View, Window, lay_out,
 }
-import ./example_tables { alike, group, label, leaves, many_rows, one_column }
+import ./example_tables { alike, as_rows, group, label, leaves, many_rows, one_column }
 
 fn square(text: Str) -> Label { label(text, 4, 4) }
 
@@ -149,6 +149,19 @@ test "a total row is only pinned where it takes at most half of the room" {
   short = pinned.view(window).rows
   expect short.map(row => (row.index, row.span.start, row.span.end)) == [(5, 16, 36), (6, 36, 55)]
   expect pinned.view(window) == lay_out(rows, one_column()).view(window)
+}
+
+test "whether a total has room to be pinned goes by the form that it takes" {
+  total = Subtotal { label: label("Total", 144, others: [(72, 32)]) }
+  headings = leaves(alike(12, 40))
+  rows = Tree { headings, cell_size: 20, total, header_limit: 100, is_total_pinned: true }
+  shown = as_rows(rows)
+  expect shown.labels[12] == "Total1 72x32 form 1 in 100" and shown.slot_sizes()[12] == 32
+
+  layout = lay_out(rows, one_column())
+  tall = layout.view(Window { width: 160, height: 80 }).rows
+  expect indexes(tall) == [0, 1, 12] and spans(tall) == ["a 16..36", "a 36..48", "Total 48..80"]
+  expect indexes(layout.view(Window { width: 160, height: 79 }).rows) == [0, 1, 2, 3]
 }
 
 test "no scroll position is too far for a pinned total" {

@@ -1,5 +1,7 @@
-import ./crosstab { Heading, Layout, Tree, Window, lay_out }
-import ./samples { group, leaf }
+// Examples of which headings turn sideways.
+import crosstab { Heading, Layout, Span, Tree, Window, lay_out }
+import ../samples { group, leaf }
+import ./example_tables { alike, as_columns, as_rows, label, leaves, one_column, whole_window }
 
 fn flat(texts: [Str], cell_size: Int) -> Tree {
   Tree { headings: texts.map(text => leaf(text)), cell_size }
@@ -10,7 +12,7 @@ fn plain_rows(count: Size) -> Tree {
 }
 
 fn sideways(layout: Layout) -> List<Text> {
-  view = layout.view(Window { width: layout.width(), height: layout.height() })
+  view = layout.view(whole_window(layout))
   (view.row_headings + view.column_headings).filter(cell => cell.is_sideways).map(cell => cell.text)
 }
 
@@ -107,4 +109,58 @@ test "a long label stays upright beside a short one, if their parent has room fo
   layout = lay_out(plain_rows(99), Tree { headings, cell_size: 1, turn_up_to: 20 })
   expect sideways(layout) == ["Young", "Older"]
   expect size(layout) == (29, 105)
+}
+
+// Those were measured as in a terminal. The rest are in the sizes of a screen.
+
+fn long_row_group() -> Tree {
+  parent = Heading { ..example_tables.group(label("P", 200), alike(12, 40)), cell_size: 30 }
+  Tree { headings: [parent], cell_size: 20 }
+}
+
+test "collapsing a sideways row group sets it upright, which can thicken the header" {
+  var rows = long_row_group()
+  open = as_rows(rows)
+  expect open.labels == ["P 16x200 sideways in 16"] + List<Text>.filled(12, "a 40x16 in 40")
+  expect open.slot_sizes() == List.filled(12, 20) and open.size == (116, 256)
+
+  expect rows.toggle([0])
+  collapsed = as_rows(rows)
+  expect collapsed.labels == ["P 200x16 in 200"]
+  expect collapsed.slot_sizes() == [30] and collapsed.size == (260, 46)
+}
+
+test "a sideways label stays in sight while it fits, and then slides out with its cell" {
+  layout = lay_out(long_row_group(), one_column())
+  (scroll_y, cell_end, label_start) = each((30, 226, 16), (40, 216, 16), (100, 156, -44))
+  cell = layout.view(Window { width: 360, height: 400, scroll_y }).row_headings[0]
+  expect cell.is_sideways and cell.area.y_span() == Span { start: 16, end: cell_end }
+  expect cell.label_area.y_span() == Span { start: label_start, end: label_start + 200 }
+}
+
+test "what's narrow goes by the cell sizes that were asked for, and not those that come out" {
+  headings = [example_tables.group(label("P", 80), alike(4, 16))]
+  narrow = as_columns(Tree { headings, cell_size: 1 })
+  expect narrow.labels == ["P 16x80 sideways in 80"] + List<Text>.filled(4, "a 16x16 in 16")
+  expect narrow.slot_sizes() == [16, 16, 16, 16] and narrow.size == (120 + 64, 96 + 32_000)
+
+  wide = as_columns(Tree { headings, cell_size: 16 })
+  expect wide.labels == ["P 80x16 in 16"] + List<Text>.filled(4, "a 16x16 in 16")
+  expect wide.slot_sizes() == [20, 20, 20, 20] and wide.size == (120 + 80, 32 + 32_000)
+}
+
+test "collapsing the rows can set the column headings upright again" {
+  columns = Tree { headings: leaves(alike(2, 100)), cell_size: 40 }
+  var rows = Tree {
+    headings: [example_tables.group(label("P", 40), alike(12, 40))],
+    cell_size: 20,
+    turn_up_to: 0,
+  }
+
+  open = as_columns(columns, rows)
+  expect open.labels == List.filled(2, "a 16x100 sideways in 100") and open.size == (160, 340)
+
+  expect rows.toggle([0])
+  collapsed = as_columns(columns, rows)
+  expect collapsed.labels == List.filled(2, "a 100x16 in 16") and collapsed.size == (240, 36)
 }
