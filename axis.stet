@@ -25,14 +25,14 @@ pub type Axis {
   turn_up_to: Length,
   header_limit: Limit?,
   label_limit: Limit?,
-  pinned_side: Side?,
+  side_to_pin: Side?,
   pub readonly is_squeezed: ProofOnly<Bool> = proof_only(false),
 }
   claim @placement.suits(@outline, @direction)
   claim @align_x == @outline.tree.align_x and @align_y == @outline.tree.align_y
   claim @turn_up_to == @outline.tree.turn_up_to
   claim @header_limit == @outline.tree.header_limit and @label_limit == @outline.tree.label_limit
-  claim @pinned_side == @outline.tree.pinned_side()
+  claim @side_to_pin == @outline.tree.side_to_pin()
   claim if @is_squeezed {
     labels_give_way(@outline, @placement, @direction)
   } else {
@@ -47,7 +47,7 @@ pub type Axis {
 spec fn labels_give_way(outline: Outline, placement: Placement, direction: Direction) -> Bool {
   placement.is_sideways.size == outline.nodes.size and every i, node in outline.nodes {
     placement.levels.has_level_of(node)
-      and node.label.gives_way(
+      and node.fit.gives_way(
         outline.entries[i].label,
         outline.tree.label_limit,
         placement.levels.band(node).end - placement.levels.band(node).start,
@@ -73,7 +73,7 @@ pub fn Axis.new(tree: Tree, direction: Direction) -> Axis {
     turn_up_to: tree.turn_up_to,
     header_limit: tree.header_limit,
     label_limit: tree.label_limit,
-    pinned_side: tree.pinned_side(),
+    side_to_pin: tree.side_to_pin(),
   }
 }
 
@@ -93,8 +93,8 @@ pub fn Axis.turn_headings(edit self, other: Axis) {
   // Turning only ever thins a row header, so just the columns' limit can stand in its way.
   is_candidate = List.filled_by(@outline.nodes.size, index => {
     node = @outline.nodes[index]
-    node.label.width <= @turn_up_to
-      and is_narrow(node.label, @outline.body_sizes[index], @direction)
+    node.fit.width <= @turn_up_to
+      and is_narrow(node.fit, @outline.body_sizes[index], @direction)
       and (@direction is :rows or has_room_to_turn(node, @placement.levels, limit))
   })
 
@@ -158,7 +158,7 @@ spec fn Axis.could_fit_in(self, sizes: [Int]) -> Bool {
 
 spec fn Axis.could_fit(self, index: Int, thickness: Int) -> Bool {
   0 <= index < @outline.nodes.size
-    and @outline.nodes[index].label.could_fit(
+    and @outline.nodes[index].fit.could_fit(
       @outline.entries[index].label,
       @tree().label_limit,
       thickness,
@@ -175,7 +175,7 @@ spec fn Axis.cuts_only_stretched(self, before: Axis) -> Bool {
 
 spec fn Axis.is_cut(self, index: Int) -> Bool {
   0 <= index < @outline.nodes.size
-    and @outline.nodes[index].label.is_cut_from(@outline.entries[index].label)
+    and @outline.nodes[index].fit.is_cut_from(@outline.entries[index].label)
 }
 
 // Shares the header limit among the levels, by what their labels need.
@@ -210,11 +210,11 @@ fn Axis.squeezed_levels(self, limit: Limit) -> Levels {
 // The least thickness that a node's label can give way to, without being cut any further.
 fn Axis.need_of(self, index: Size) -> Length {
   proved require index < @outline.labels.size and not @is_squeezed
-  claim result <= @outline.nodes[index].label.thickness(@direction, @placement.is_sideways[index])
+  claim result <= @outline.nodes[index].fit.thickness(@direction, @placement.is_sideways[index])
   claim every thickness: Int { @could_fit(index, thickness) == (result <= thickness) }
 
   is_sideways = @placement.is_sideways[index]
-  var need = @outline.nodes[index].label.thickness(@direction, is_sideways)
+  var need = @outline.nodes[index].fit.thickness(@direction, is_sideways)
   if is_sideways { return need }
 
   // If form 0 is within the label limit, it's the one that's shown.
@@ -250,7 +250,7 @@ fn Axis.fit_in(self, levels: Levels, index: Size) -> Fit {
   node = @outline.nodes[index]
   is_sideways = @placement.is_sideways[index]
   room = usual_room(@label_limit).in_cell(levels.band(node).size(), @direction, is_sideways)
-  if is_sideways { node.label.cut_to(room) } else { best_fit(@outline.labels[index], room) }
+  if is_sideways { node.fit.cut_to(room) } else { best_fit(@outline.labels[index], room) }
 }
 
 pub spec fn Axis.tree(self) -> Tree { @outline.tree }
@@ -415,7 +415,7 @@ pub spec fn Axis.has_cell(self, cell: HeadingCell, shift: Int) -> Bool {
 // cell's thickness only counts in a squeezed header.
 pub spec fn Axis.has_label_of(self, entry: Entry, cell: HeadingCell) -> Bool {
   index = @outline.index_of(entry)
-  fit = @outline.nodes[index].label
+  fit = @outline.nodes[index].fit
   thickness = if @is_squeezed { @band_of(entry).end - @band_of(entry).start } else { max_length }
   cell.is_sideways == @placement.is_sideways[index]
     and cell.form == fit.form
@@ -560,8 +560,8 @@ fn Axis.heading_cell(self, index: Size, frame: Frame) -> HeadingCell? {
   proof entry_leads_back(@outline, index)
   is_sideways = @placement.is_sideways[index]
   label_area = Rect.of(
-    place_label(node.label.shown_width(is_sideways), @align_x, whole.x_span(), area.x_span()),
-    place_label(node.label.shown_height(is_sideways), @align_y, whole.y_span(), area.y_span()),
+    place_label(node.fit.shown_width(is_sideways), @align_x, whole.x_span(), area.x_span()),
+    place_label(node.fit.shown_height(is_sideways), @align_y, whole.y_span(), area.y_span()),
   )
 
   Form { text, width, height } = @outline.form(index)
@@ -571,8 +571,8 @@ fn Axis.heading_cell(self, index: Size, frame: Frame) -> HeadingCell? {
     label_area,
     is_sideways,
     text,
-    form: node.label.form,
-    is_cut: node.label.width < width or node.label.height < height,
+    form: node.fit.form,
+    is_cut: node.fit.width < width or node.fit.height < height,
     path: @outline.path(index),
   }
 }

@@ -1,7 +1,7 @@
 // Places headings across their axis: downward for columns, and from left to right for rows.
 import ./geometry { Span }
 import ./outline { Node, Outline, max_extent, root }
-import ./squeezing { Level, shrink, total_need, total_size }
+import ./squeezing { Allowance, shrink, total_need, total_size }
 import ./tree { Length, Limit, max_length }
 
 // Level n runs from edges[n] to edges[n + 1]. Level 0 is the root's, and takes no room.
@@ -120,7 +120,8 @@ pub fn Levels.squeezed(self, limit: Limit, last_own: Length, needs: [Int]) -> Le
   var edges = copy @edges
   edges[last + 1] = min(@thickness(), max(limit, edges[last] + last_own))
   if edges[last + 1] > limit {
-    levels = List.filled_by(last + 1, i => Level { size: edges[i + 1] - edges[i], need: needs[i] })
+    levels =
+      List.filled_by(last + 1, i => Allowance { size: edges[i + 1] - edges[i], need: needs[i] })
     proof levels_add_up(edges, needs, levels, levels.size)
     shrunk = shrink(levels, limit)
     for level, size in shrunk {
@@ -140,7 +141,7 @@ pub fn Levels.squeezed(self, limit: Limit, last_own: Length, needs: [Int]) -> Le
   Levels { edges }
 }
 
-proof fn levels_add_up(edges: [Int], needs: [Int], levels: [Level], count: Int) {
+proof fn levels_add_up(edges: [Int], needs: [Int], levels: [Allowance], count: Int) {
   require 0 <= count <= levels.size < edges.size and needs.size == levels.size
   require every i, level in levels {
     level.size == edges[i + 1] - edges[i] and level.need == needs[i]

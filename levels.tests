@@ -4,7 +4,7 @@ import ./tree { Heading, Tree }
 // Describes the band of each heading, level by level.
 fn bands(tree: Tree) -> Text {
   outline = Outline(tree)
-  levels = Levels(outline, outline.nodes.map(node => node.label.width))
+  levels = Levels(outline, outline.nodes.map(node => node.fit.width))
   outline.nodes[1..]
     .map(node => "{node.text} {levels.band(node).start}..{levels.band(node).end}")
     .join(", ")

@@ -48,30 +48,31 @@ fn with_longest_upright(outline: Outline, placement: Placement, tier: Tier) -> P
   reaches = List.filled_by(outline.nodes.size, index => {
     node = outline.nodes[index]
     if not placement.is_sideways[index] or tier_of(node) != tier { return 0 }
-    placement.levels.band(node).start + node.label.width
+    placement.levels.band(node).start + node.fit.width
   })
 
-  var limits = reaches.filter(reach => reach > 0)
-  limits.sort()
-  limits.dedup()
+  var cutoffs = reaches.filter(reach => reach > 0)
+  cutoffs.sort()
+  cutoffs.dedup()
 
   // There's seldom room for even the furthest, so that's tried before searching.
-  if not has_room(outline, placement, reaches, try limits.last()) { return none }
-  others = limits[..limits.size - 1]
-  at = others.partition_point(limit => not has_room(outline, placement, reaches, limit))
-  upright_from(outline, placement, reaches, limits[at])
+  if not keeps_width(outline, placement, reaches, try cutoffs.last()) { return none }
+  others = cutoffs[..cutoffs.size - 1]
+  at = others.partition_point(cutoff => not keeps_width(outline, placement, reaches, cutoff))
+  upright_from(outline, placement, reaches, cutoffs[at])
 }
 
-fn has_room(outline: Outline, placement: Placement, reaches: [Int], limit: Int) -> Bool {
+// Whether the columns are no wider with each label upright that reaches the cutoff.
+fn keeps_width(outline: Outline, placement: Placement, reaches: [Int], cutoff: Int) -> Bool {
   proved require placement.suits(outline, :columns) and reaches.size == outline.nodes.size
 
-  upright_from(outline, placement, reaches, limit).length() <= placement.length()
+  upright_from(outline, placement, reaches, cutoff).length() <= placement.length()
 }
 
-// Places the columns again, with each label upright if it reaches the limit.
-fn upright_from(outline: Outline, placement: Placement, reaches: [Int], limit: Int) -> Placement {
+// Places the columns again, with each label upright if it reaches the cutoff.
+fn upright_from(outline: Outline, placement: Placement, reaches: [Int], cutoff: Int) -> Placement {
   proved require placement.suits(outline, :columns) and reaches.size == outline.nodes.size
 
-  may_turn = List.filled_by(reaches.size, i => placement.is_sideways[i] and reaches[i] < limit)
+  may_turn = List.filled_by(reaches.size, i => placement.is_sideways[i] and reaches[i] < cutoff)
   Placement(outline, :columns, may_turn)
 }

@@ -22,7 +22,7 @@ pub const max_extent = max_nodes * max_length
 
 pub data Node {
   text: Text,  // That of form 0, which paths carry.
-  label: Fit,  // What's shown of its label.
+  fit: Fit,    // What's shown of its label.
   kind: Kind,
   level: Size,
   parent: Size,
@@ -57,7 +57,7 @@ pub type Outline {
     and are_first_slots(@nodes, @slot_counts, @first_slots)
   claim mirrors(@nodes, @entries, @tree, @nodes.size)
   claim are_labels_of(@labels, @entries, @tree)
-  claim every i, node in @nodes { node.label.form <= @entries[i].label.other_forms.size }
+  claim every i, node in @nodes { node.fit.form <= @entries[i].label.other_forms.size }
   claim @tree.has_limits() or are_whole(@nodes, @entries)
 
 pub spec fn are_labels_of(labels: [Label], entries: [Entry], tree: Tree) -> Bool {
@@ -66,8 +66,7 @@ pub spec fn are_labels_of(labels: [Label], entries: [Entry], tree: Tree) -> Bool
 }
 
 pub spec fn are_whole(nodes: [Node], entries: [Entry]) -> Bool {
-  nodes.size == entries.size
-    and every i, node in nodes { node.label == Fit.whole(entries[i].label) }
+  nodes.size == entries.size and every i, node in nodes { node.fit == Fit.whole(entries[i].label) }
 }
 
 pub spec fn is_tree(nodes: [Node]) -> Bool {
@@ -80,8 +79,8 @@ pub spec fn has_root(nodes: [Node]) -> Bool {
   nodes.size > 0
     and nodes[root].kind is :open
     and nodes[root].level == 0
-    and nodes[root].label.width == 0
-    and nodes[root].label.height == 0
+    and nodes[root].fit.width == 0
+    and nodes[root].fit.height == 0
 }
 
 pub spec fn has_parent(nodes: [Node], index: Int) -> Bool {
@@ -141,8 +140,8 @@ pub spec fn Node.stands_for(self, entry: Entry, parent: Entry, usual_size: Int) 
 pub spec fn Outline.keeps_to_label_limit(self) -> Bool {
   widest = Int(@tree.label_limit else max_length)
   every i, node in @nodes {
-    node.label.is_best_within(@entries[i].label, widest, max_length)
-      and node.label.is_cut_to(@entries[i].label, widest, max_length)
+    node.fit.is_best_within(@entries[i].label, widest, max_length)
+      and node.fit.is_cut_to(@entries[i].label, widest, max_length)
   }
 }
 
@@ -176,19 +175,19 @@ pub fn Outline.show(edit self, fits: [Fit]) {
   proved require fits.size == @labels.size > 0 and fits[root].width == 0 and fits[root].height == 0
   proved require every i, fit in fits { fit.form <= @labels[i].other_forms.size }
   claim @nodes.size == fits.size
-  claim every i, node in @nodes { node == Node { ..(old @nodes)[i], label: fits[i] } }
+  claim every i, node in @nodes { node == Node { ..(old @nodes)[i], fit: fits[i] } }
 
-  for index, fit in fits { @nodes[index].label = fit }
+  for index, fit in fits { @nodes[index].fit = fit }
 }
 
 // The form that's shown of a node's label, before any cutting.
 pub fn Outline.form(self, index: Size) -> Form {
   proved require root < index < @nodes.size
-  claim result == @entries[index].label.forms()[@nodes[index].label.form]
+  claim result == @entries[index].label.forms()[@nodes[index].fit.form]
 
   node = @nodes[index]
-  if @labels.size > 0 { return @labels[index].form(node.label.form) }
-  Form { text: node.text, width: node.label.width, height: node.label.height }
+  if @labels.size > 0 { return @labels[index].form(node.fit.form) }
+  Form { text: node.text, width: node.fit.width, height: node.fit.height }
 }
 
 // What's beneath a node in the caller's tree, which is shown if the node is open.
@@ -207,7 +206,7 @@ fn list_visible(tree: Tree) -> (List<Node>, ProofOnly<List<Entry>>, List<Label>)
   label = Label { text: "", width: 0, height: 0 }
   top = Node {
     text: "",
-    label: Fit.whole(label),
+    fit: Fit.whole(label),
     kind: :open,
     level: 0,
     parent: root,
@@ -315,7 +314,7 @@ fn children_of(
     cell_size = heading.cell_size else usual_size
     children.push(Node {
       text: heading.label.text,
-      label: Fit.whole(heading.label),
+      fit: Fit.whole(heading.label),
       kind: heading.kind(),
       level,
       parent,
@@ -328,7 +327,7 @@ fn children_of(
     cell_size = sum.cell_size else usual_size
     node = Node {
       text: sum.label.text,
-      label: Fit.whole(sum.label),
+      fit: Fit.whole(sum.label),
       kind: :subtotal,
       level,
       parent,

@@ -86,7 +86,7 @@ spec fn Axis.scroll_to(self, entry: Entry, room: Int) -> Int {
   claim 0 <= result <= max(@length() - room, 0)
 
   span = @span_of(entry)
-  at_edge = if @tree().pinned_side() == :before { span.end - room } else { span.start }
+  at_edge = if @tree().side_to_pin() == :before { span.end - room } else { span.start }
   max(min(at_edge, @length() - room), 0)
 }
 
@@ -163,7 +163,7 @@ fn Axis.split(self, frame: Frame) -> (Frame, Frame) {
 
   proof total_is_at_an_end(self)
   (start, end) = (frame.along.start, frame.along.end)
-  if @pinned_side is some(side) {
+  if @side_to_pin is some(side) {
     size = @total_size(side)
     if size <= (end - start) / 2 {
       if side is :before and frame.scroll > 0 {
@@ -190,7 +190,7 @@ fn Frame.cut_at(self, position: Int, first_scroll: Int, second_scroll: Int) -> (
 }
 
 fn Axis.total_size(self, side: Side) -> Int {
-  proved require @pinned_side == side
+  proved require @side_to_pin == side
   claim result == @total_span().end - @total_span().start
 
   proof total_is_at_an_end(self)

@@ -26,28 +26,28 @@ pub spec fn Placement.suits(self, outline: Outline, direction: Direction) -> Boo
 // Each chosen label has some height, is wider than that, and is within the tree's limit.
 pub spec fn can_all_turn(outline: Outline, is_chosen: [Bool]) -> Bool {
   is_chosen.size == outline.nodes.size and every index, node in outline.nodes {
-    not is_chosen[index] or 0 < node.label.height < node.label.width <= outline.tree.turn_up_to
+    not is_chosen[index] or 0 < node.fit.height < node.fit.width <= outline.tree.turn_up_to
   }
 }
 
 // That stays true of a turned label, unless a squeeze leaves its cell no room at all.
 pub spec fn can_be_sideways(node: Node, tree: Tree, direction: Direction, levels: Levels) -> Bool {
-  node.label.height < node.label.width <= tree.turn_up_to
-    and (node.label.height > 0 or (direction is :rows and not levels.has_room(node, 1)))
+  node.fit.height < node.fit.width <= tree.turn_up_to
+    and (node.fit.height > 0 or (direction is :rows and not levels.has_room(node, 1)))
 }
 
 pub spec fn Placement.holds_label(self, index: Int, node: Node, direction: Direction) -> Bool {
   if not (0 <= index < @spans.size == @is_sideways.size) { return false }
   length = @spans[index].end - @spans[index].start
-  width = node.label.shown_width(@is_sideways[index])
-  height = node.label.shown_height(@is_sideways[index])
+  width = node.fit.shown_width(@is_sideways[index])
+  height = node.fit.shown_height(@is_sideways[index])
   match direction {
     :rows => @levels.has_room(node, width)
       and length >= height
-      and @is_sideways[index] != @levels.has_room(node, node.label.width)
+      and @is_sideways[index] != @levels.has_room(node, node.fit.width)
     :columns => @levels.has_room(node, height)
       and length >= width
-      and @is_sideways[index] != (length >= node.label.width)
+      and @is_sideways[index] != (length >= node.fit.width)
   }
 }
 
@@ -59,16 +59,16 @@ pub fn Placement.new(outline: Outline, direction: Direction, may_turn: [Bool]) -
   claim every i, is_turned in result.is_sideways { may_turn[i] or not is_turned }
 
   nodes = outline.nodes
-  widths = List.filled_by(nodes.size, i => nodes[i].label.shown_width(may_turn[i]))
+  widths = List.filled_by(nodes.size, i => nodes[i].fit.shown_width(may_turn[i]))
   match direction {
     :rows => {
       levels = Levels(outline, widths)
-      is_sideways = nodes.map(node => node.label.width > levels.band(node).size())
+      is_sideways = nodes.map(node => node.fit.width > levels.band(node).size())
       Placement { spans: assign_spans(outline, heights(outline, is_sideways)), levels, is_sideways }
     }
     :columns => {
       spans = assign_spans(outline, widths)
-      is_sideways = List.filled_by(nodes.size, i => nodes[i].label.width > spans[i].size())
+      is_sideways = List.filled_by(nodes.size, i => nodes[i].fit.width > spans[i].size())
       Placement { spans, levels: Levels(outline, heights(outline, is_sideways)), is_sideways }
     }
   }
@@ -78,13 +78,13 @@ pub fn Placement.new(outline: Outline, direction: Direction, may_turn: [Bool]) -
 pub fn Placement.last_level_own(self, outline: Outline, direction: Direction) -> Length {
   proved require @is_sideways.size == outline.nodes.size
   claim every i, node in outline.nodes {
-    node.level != @levels.last_level() or node.label.thickness(direction, @is_sideways[i]) <= result
+    node.level != @levels.last_level() or node.fit.thickness(direction, @is_sideways[i]) <= result
   }
 
   var own: Length = 0
   for index, node in outline.nodes {
     if node.level == @levels.last_level() {
-      own = max(own, node.label.thickness(direction, @is_sideways[index]))
+      own = max(own, node.fit.thickness(direction, @is_sideways[index]))
     }
   }
 
@@ -99,10 +99,10 @@ pub spec fn is_fitted_to(
   direction: Direction,
   is_sideways: Bool,
 ) -> Bool {
-  levels.has_room(node, node.label.thickness(direction, is_sideways))
+  levels.has_room(node, node.fit.thickness(direction, is_sideways))
     and (not is_sideways
       or (direction is :rows
-        and not levels.has_room(node, node.label.width)
+        and not levels.has_room(node, node.fit.width)
         and can_be_sideways(node, tree, direction, levels)))
 }
 
@@ -121,14 +121,14 @@ pub fn Placement.in_levels(
   claim result.suits(outline, direction)
 
   nodes = outline.nodes
-  lengths = List.filled_by(nodes.size, i => nodes[i].label.length(direction, is_sideways[i]))
+  lengths = List.filled_by(nodes.size, i => nodes[i].fit.length(direction, is_sideways[i]))
   Placement { spans: assign_spans(outline, lengths), levels, is_sideways }
 }
 
 fn heights(outline: Outline, is_sideways: [Bool]) -> List<Length> {
   proved require is_sideways.size == outline.nodes.size
 
-  List.filled_by(outline.nodes.size, i => outline.nodes[i].label.shown_height(is_sideways[i]))
+  List.filled_by(outline.nodes.size, i => outline.nodes[i].fit.shown_height(is_sideways[i]))
 }
 
 pub fn Placement.length(self) -> Int { @spans[root].end }

@@ -28,108 +28,108 @@ pub fn assign_spans(outline: Outline, label_sizes: [Length]) -> List<Span> {
   }
 
   nodes = outline.nodes
-  needs = find_needs(outline, label_sizes)
+  least = least_lengths(outline, label_sizes)
   slot_counts = outline.slot_counts
 
-  var spans = List.filled(nodes.size, Span { start: 0, end: needs[root] })
+  var spans = List.filled(nodes.size, Span { start: 0, end: least[root] })
   for index, node in nodes {
-    invariant spans.size == nodes.size and spans[root].start == 0 and spans[root].end == needs[root]
+    invariant spans.size == nodes.size and spans[root].start == 0 and spans[root].end == least[root]
     invariant every span in spans { 0 <= span.start <= span.end <= max_extent }
     invariant every i in 0..index { spans_its_children(nodes, spans, i) }
     invariant every i in 1..nodes.size {
-      nodes[i].parent >= index or spans[i].end - spans[i].start >= needs[i]
+      nodes[i].parent >= index or spans[i].end - spans[i].start >= least[i]
     }
 
     if node.kind is not :open { continue }
     (first, end) = (node.first_child, node.children_end)
     prove every child in first..end { slot_counts[child] > 0 } by { has_a_slot(outline, child) }
-    parts = divide(spans[index], needs[first..end], slot_counts[first..end])
+    parts = divide(spans[index], least[first..end], slot_counts[first..end])
     spans[first..end].copy_from(parts)
   }
 
   spans
 }
 
-spec fn need_beneath(node: Node, needs: [Int]) -> Int {
+spec fn length_beneath(node: Node, lengths: [Int]) -> Int {
   if node.kind is not :open { return node.cell_size }
-  if node.first_child <= node.children_end <= needs.size {
-    needs[node.first_child..node.children_end].sum()
+  if node.first_child <= node.children_end <= lengths.size {
+    lengths[node.first_child..node.children_end].sum()
   } else {
     0
   }
 }
 
-// Returns the least room for each node that holds its label and whatever is beneath it.
-fn find_needs(outline: Outline, label_sizes: [Length]) -> List<Int> {
+// Returns the least length for each node that holds its label and whatever is beneath it.
+fn least_lengths(outline: Outline, label_sizes: [Length]) -> List<Int> {
   proved require label_sizes.size == outline.nodes.size and label_sizes[root] == 0
-  claim result.size == outline.nodes.size and every need in result { 0 <= need <= max_extent }
+  claim result.size == outline.nodes.size and every length in result { 0 <= length <= max_extent }
   claim every i, node in outline.nodes {
-    result[i] == max(label_sizes[i], need_beneath(node, result))
+    result[i] == max(label_sizes[i], length_beneath(node, result))
   }
 
-  var needs = List.filled(outline.nodes.size, 0)
+  var lengths = List.filled(outline.nodes.size, 0)
   for index, node in reverse outline.nodes {
-    invariant every i, need in needs { 0 <= need <= outline.slot_counts[i] * max_length }
+    invariant every i, length in lengths { 0 <= length <= outline.slot_counts[i] * max_length }
 
     (first, end) = (node.first_child, node.children_end)
     beneath = if node.kind is :open {
-      add_needs(needs[first..end], proof_only(outline.slot_counts[first..end]))
+      add_lengths(lengths[first..end], proof_only(outline.slot_counts[first..end]))
     } else {
       node.cell_size
     }
 
     proof if index != root { has_a_slot(outline, index) }
-    needs[index] = max(label_sizes[index], beneath)
+    lengths[index] = max(label_sizes[index], beneath)
   }
 
-  needs
+  lengths
 }
 
-// No child needs more than the longest label for each of its slots, so the sum can't overflow.
-fn add_needs(needs: [Int], slot_counts: ProofOnly<List<Int>>) -> Int {
-  proved require needs.size == slot_counts.size and slot_counts.sum() <= max_nodes
-  proved require every i, need in needs { 0 <= need <= slot_counts[i] * max_length }
-  claim result == needs.sum() and 0 <= result <= slot_counts.sum() * max_length
+// No child takes more than the longest label for each of its slots, so the sum can't overflow.
+fn add_lengths(lengths: [Int], slot_counts: ProofOnly<List<Int>>) -> Int {
+  proved require lengths.size == slot_counts.size and slot_counts.sum() <= max_nodes
+  proved require every i, length in lengths { 0 <= length <= slot_counts[i] * max_length }
+  claim result == lengths.sum() and 0 <= result <= slot_counts.sum() * max_length
 
-  proof needs_are_bounded(needs, slot_counts)
-  needs.sum()
+  proof lengths_are_bounded(lengths, slot_counts)
+  lengths.sum()
 }
 
-proof fn needs_are_bounded(needs: [Int], slot_counts: [Int]) {
-  require needs.size == slot_counts.size
-  require every i, need in needs { 0 <= need <= slot_counts[i] * max_length }
-  claim 0 <= needs.sum() <= slot_counts.sum() * max_length
+proof fn lengths_are_bounded(lengths: [Int], slot_counts: [Int]) {
+  require lengths.size == slot_counts.size
+  require every i, length in lengths { 0 <= length <= slot_counts[i] * max_length }
+  claim 0 <= lengths.sum() <= slot_counts.sum() * max_length
 
-  if needs.size > 0 { needs_are_bounded(needs[1..], slot_counts[1..]) }
+  if lengths.size > 0 { lengths_are_bounded(lengths[1..], slot_counts[1..]) }
 }
 
-// Cuts a parent's span into one for each child. Each gets what it needs, and the spare room is
+// Cuts a parent's span into one for each child. Each gets its least length, and the spare room is
 // shared so that every slot grows by the same amount, give or take one unit.
-fn divide(whole: Span, needs: [Int], slot_counts: [Int]) -> List<Span> {
-  proved require needs.size == slot_counts.size and every need in needs { need >= 0 }
+fn divide(whole: Span, lengths: [Int], slot_counts: [Int]) -> List<Span> {
+  proved require lengths.size == slot_counts.size and every length in lengths { length >= 0 }
   proved require slot_counts.sum() <= max_nodes and every count in slot_counts { count > 0 }
   proved require 0 <= whole.start and whole.end <= max_extent
-  proved require needs.sum() <= whole.end - whole.start
-    and (needs.size > 0 or whole.start == whole.end)
-  claim result.size == needs.size and whole.is_tiled_by(result)
-  claim every i, part in result { part.end - part.start >= needs[i] }
+  proved require lengths.sum() <= whole.end - whole.start
+    and (lengths.size > 0 or whole.start == whole.end)
+  claim result.size == lengths.size and whole.is_tiled_by(result)
+  claim every i, part in result { part.end - part.start >= lengths[i] }
 
-  var spare = whole.size() - needs.sum(), slots_left = slot_counts.sum()
+  var spare = whole.size() - lengths.sum(), slots_left = slot_counts.sum()
   var parts = List<Span>(), start = whole.start
-  for index, need in needs {
+  for index, length in lengths {
     invariant parts.size == index and slots_left == slot_counts[index..].sum()
-    invariant spare >= 0 and (index < needs.size or spare == 0)
-    invariant start + needs[index..].sum() + spare == whole.end
+    invariant spare >= 0 and (index < lengths.size or spare == 0)
+    invariant start + lengths[index..].sum() + spare == whole.end
     invariant Span { start: whole.start, end: start }.is_tiled_by(parts)
 
-    share = if index == needs.size - 1 {
+    share = if index == lengths.size - 1 {
       spare
     } else {
       share_of(spare, slot_counts[index], slots_left)
     }
 
-    parts.push(Span { start, end: start + need + share })
-    start += need + share
+    parts.push(Span { start, end: start + length + share })
+    start += length + share
     spare -= share
     slots_left -= slot_counts[index]
   }

@@ -4,7 +4,7 @@ import ./tree { Heading, Tree }
 // Describes the span of each heading, level by level.
 fn spans(tree: Tree) -> Text {
   outline = Outline(tree)
-  found = assign_spans(outline, outline.nodes.map(node => node.label.width))
+  found = assign_spans(outline, outline.nodes.map(node => node.fit.width))
   var parts = List<Text>()
   for index in 1..found.size {
     parts.push("{outline.nodes[index].text} {found[index].start}..{found[index].end}")

@@ -2,12 +2,13 @@
 import ./outline { max_extent }
 import ./tree { Limit }
 
-// How thick a level is, and the least that has room for some form of each of its labels.
-pub data Level { size: Int, need: Int } where 0 <= need <= size
+// How much of the header a level has, and its need: the least thickness that has room for some form
+// of each of its labels.
+pub data Allowance { size: Int, need: Int } where 0 <= need <= size
 
 // Takes each unit that's over the limit from whichever level is then thickest, the first on a tie.
 // One that's down to its need is passed over, until they all are.
-pub fn shrink(levels: [Level], limit: Limit) -> List<Int> {
+pub fn shrink(levels: [Allowance], limit: Limit) -> List<Int> {
   proved require limit < total_size(levels) <= max_extent
   claim result.size == levels.size and result.sum() == limit
   claim every i, size in result { 0 <= size <= levels[i].size }
@@ -15,17 +16,20 @@ pub fn shrink(levels: [Level], limit: Limit) -> List<Int> {
     every i, size in result { size >= levels[i].need }
   }
 
-  if add_capped(levels, 0) <= limit { return shrink_to_needs(levels, limit) }
-  bare = levels.map(level => Level { size: level.need, need: 0 })
-  shrink_to_needs(bare, limit)
+  if add_needs(levels) <= limit { return shrink_to_needs(levels, limit) }
+
+  // The needs don't fit either. So each level goes down to its need, and shrinks on from there with
+  // nothing to protect it.
+  unprotected = levels.map(level => Allowance { size: level.need, need: 0 })
+  shrink_to_needs(unprotected, limit)
 }
 
-pub spec fn total_size(levels: [Level]) -> Int { levels.sum(level => level.size) }
+pub spec fn total_size(levels: [Allowance]) -> Int { levels.sum(level => level.size) }
 
-pub spec fn total_need(levels: [Level]) -> Int { levels.sum(level => level.need) }
+pub spec fn total_need(levels: [Allowance]) -> Int { levels.sum(level => level.need) }
 
 // Does that for levels whose needs are within the limit.
-fn shrink_to_needs(levels: [Level], limit: Limit) -> List<Int> {
+fn shrink_to_needs(levels: [Allowance], limit: Limit) -> List<Int> {
   proved require total_need(levels) <= limit < total_size(levels) <= max_extent
   claim result.size == levels.size and result.sum() == limit
   claim every i, size in result { levels[i].need <= size <= levels[i].size }
@@ -58,7 +62,7 @@ fn shrink_to_needs(levels: [Level], limit: Limit) -> List<Int> {
 }
 
 // The lowest cap that still leaves the levels over the limit.
-fn lowest_cap_over(levels: [Level], limit: Limit) -> Int {
+fn lowest_cap_over(levels: [Allowance], limit: Limit) -> Int {
   proved require total_need(levels) <= limit < total_size(levels) <= max_extent
   claim result > 0 and capped_sum(levels, result - 1) <= limit < capped_sum(levels, result)
 
@@ -77,11 +81,19 @@ fn lowest_cap_over(levels: [Level], limit: Limit) -> Int {
 }
 
 // A cap never takes a level below its need.
-fn Level.capped(self, cap: Int) -> Int { max(@need, min(@size, cap)) }
+fn Allowance.capped(self, cap: Int) -> Int { max(@need, min(@size, cap)) }
 
-spec fn capped_sum(levels: [Level], cap: Int) -> Int { levels.sum(level => level.capped(cap)) }
+spec fn capped_sum(levels: [Allowance], cap: Int) -> Int { levels.sum(level => level.capped(cap)) }
 
-fn add_capped(levels: [Level], cap: Int) -> Int {
+fn add_needs(levels: [Allowance]) -> Int {
+  proved require total_size(levels) <= max_extent
+  claim result == total_need(levels)
+
+  // A cap of 0 leaves each level just its need.
+  add_capped(levels, 0)
+}
+
+fn add_capped(levels: [Allowance], cap: Int) -> Int {
   proved require cap >= 0 and total_size(levels) <= max_extent
   claim result == capped_sum(levels, cap)
 
@@ -89,7 +101,7 @@ fn add_capped(levels: [Level], cap: Int) -> Int {
   levels.sum(level => level.capped(cap))
 }
 
-proof fn capped_sum_is_bounded(levels: [Level], cap: Int) {
+proof fn capped_sum_is_bounded(levels: [Allowance], cap: Int) {
   require cap >= 0
   claim min(total_size(levels), cap) <= capped_sum(levels, cap) <= total_size(levels)
   claim capped_sum(levels, 0) == total_need(levels)

@@ -1,5 +1,5 @@
 fn shrunk(sizes: [Int], needs: [Int], limit: Limit) -> List<Int> {
-  shrink(List.filled_by(sizes.size, i => Level { size: sizes[i], need: needs[i] }), limit)
+  shrink(List.filled_by(sizes.size, i => Allowance { size: sizes[i], need: needs[i] }), limit)
 }
 
 test shrunk {

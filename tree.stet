@@ -71,10 +71,12 @@ pub data Tree {
   is_total_pinned: Bool = false,
 }
 
+// The caller asks for a total to be pinned, in the windows that have room.
 pub spec fn Tree.pins_a_total(self) -> Bool { @is_total_pinned and @total is not none }
 
-// The side that the total is on, if there is one and it's pinned.
-internal fn Tree.pinned_side(self) -> Side? {
+// The side that the total is on, if there is one and the caller asks to pin it. A window that has
+// too little room still leaves it unpinned.
+internal fn Tree.side_to_pin(self) -> Side? {
   if @is_total_pinned { @total?.side } else { none }
 }
 

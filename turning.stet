@@ -26,7 +26,7 @@ pub fn is_narrow(label: Fit, body_size: Int, direction: Direction) -> Bool {
 pub fn has_room_to_turn(node: Node, upright: Levels, limit: Int) -> Bool {
   proved require upright.has_level_of(node)
 
-  node.label.width + upright.thickness() - upright.band(node).size() <= limit
+  node.fit.width + upright.thickness() - upright.band(node).size() <= limit
 }
 
 // The area of the table that has these two axes, headers included.

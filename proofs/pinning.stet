@@ -203,7 +203,7 @@ proof fn is_shown_when_scrolled_to(axis: Axis, entry: Entry, slots: [Slot], body
   others_are_clear_of_total(axis, entry)
   spec span = axis.span_of(entry)
   spec at = body.shift
-    + if axis.tree().pinned_side() == :before { span.end - 1 } else { span.start }
+    + if axis.tree().side_to_pin() == :before { span.end - 1 } else { span.start }
   prove span.start < span.end
   prove slots.count(slot => slot.span.has(at)) > 0
   if slots.first_where(slot => slot.span.has(at)) is some(found) {

@@ -24,9 +24,9 @@ fn Header.flip(self, area: Rect) -> Rect {
   }
 }
 
-// Checks siblings whose slots start at `start`, and returns where they end and the room they need.
+// Checks siblings whose slots start at `start`, and returns where they end and their least length.
 fn Header.check(edit self, siblings: [Shown], start: Int, top: Int) -> (Int, Int) {
-  var at = start, need = 0
+  var at = start, least = 0
   for shown in siblings {
     // A cell is left out if its labels are so thin that it has no area.
     cell = copy @cells.first_where(each => each.path == shown.path)
@@ -54,19 +54,19 @@ fn Header.check(edit self, siblings: [Shown], start: Int, top: Int) -> (Int, Int
     }
 
     expect @flip(label).width <= end - at and @flip(label).height <= bottom - top
-    need += max(@flip(label).width, beneath)
+    least += max(@flip(label).width, beneath)
     at = end
   }
 
-  (at, need)
+  (at, least)
 }
 
 fn check_header(tree: Tree, take header: Header, start: Int, end: Int) {
-  (reached, need) = header.check(shown_in(tree), start, 0)
+  (reached, least) = header.check(shown_in(tree), start, 0)
   expect (header.next_slot, header.cell_count) == (header.slots.size, header.cells.size)
 
   // The axis is no longer than its labels and its body cells need.
-  expect reached == end and need == end - start
+  expect reached == end and least == end - start
 }
 
 test "each parent spans its children and subtotal, each label fits, and each slot has its path" (

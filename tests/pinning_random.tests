@@ -4,14 +4,14 @@ import random
 import ./example_tables { whole_window }
 import ./random_tables { random_pinned_trees, random_window }
 
-fn is_pinned(path: HeadingPath, tree: Tree) -> Bool {
+fn is_total_to_pin(path: HeadingPath, tree: Tree) -> Bool {
   tree.is_total_pinned and path.positions.is_empty()
 }
 
 fn check_in_sight(tree: Tree, slots: [Slot], all: [Slot], room: Int) {
-  total = all.first_where(slot => is_pinned(slot.path, tree)) else return
+  total = all.first_where(slot => is_total_to_pin(slot.path, tree)) else return
   if 2 * total.whole.size() > room { return }
-  totals = slots.filter(slot => is_pinned(slot.path, tree))
+  totals = slots.filter(slot => is_total_to_pin(slot.path, tree))
   expect totals.size == 1 and totals[0].span.size() == total.whole.size()
 }
 
@@ -56,7 +56,7 @@ test "every row and column can be scrolled into sight, pinned or not" (seed: u32
 fn check_slots(tree: Tree, pinned: [Slot], plain: [Slot], window_size: Int) {
   for at in -1..=window_size {
     here = pinned.filter(slot => slot.span.has(at))
-    if here.size == 1 and is_pinned(here[0].path, tree) { continue }
+    if here.size == 1 and is_total_to_pin(here[0].path, tree) { continue }
     expect here.map(place_of) == plain.filter(slot => slot.span.has(at)).map(place_of)
   }
 }
@@ -65,7 +65,7 @@ fn place_of(slot: Slot) -> (Int, Span, HeadingPath) { (slot.index, slot.whole, s
 
 fn check_headings(tree: Tree, pinned: [HeadingCell], plain: [HeadingCell]) {
   for cell in pinned {
-    if is_pinned(cell.path, tree) { continue }
+    if is_total_to_pin(cell.path, tree) { continue }
     same = plain.first_where(each => each.path == cell.path) else panic("a new heading")
     expect HeadingCell { ..cell, area: same.area, label_area: same.label_area } == same
     if cell.area == same.area { expect cell.label_area == same.label_area }

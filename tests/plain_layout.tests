@@ -55,15 +55,15 @@ fn slots_of(shown: Shown) -> List<Shown> {
   depth_first([shown]).filter(each => each.children.is_empty())
 }
 
-fn need_of(shown: Shown, sizes: Sizes) -> Int {
-  beneath = shown.children.sum(child => need_of(child, sizes))
+fn least_length(shown: Shown, sizes: Sizes) -> Int {
+  beneath = shown.children.sum(child => least_length(child, sizes))
   max(sizes[shown.label.text], if shown.children.is_empty() { shown.cell_size } else { beneath })
 }
 
 // Deals out the spare room a unit at a time, from the last slot to the first and around again.
 fn place_siblings(siblings: [Shown], start: Int, end: Int, sizes: Sizes, edit spans: Spans) {
   owners = siblings.flat_map(shown => slots_of(shown).map(_ => shown.label.text)).reversed()
-  var lengths = Map.of(siblings, shown => (shown.label.text, need_of(shown, sizes)))
+  var lengths = Map.of(siblings, shown => (shown.label.text, least_length(shown, sizes)))
   for unit in 0..end - start - lengths.values().sum() { lengths[owners[unit % owners.size]] += 1 }
 
   var at = start
@@ -77,7 +77,7 @@ fn place_siblings(siblings: [Shown], start: Int, end: Int, sizes: Sizes, edit sp
 
 fn place_along(top: [Shown], sizes: Sizes) -> Spans {
   var spans = Map<Text, Span>()
-  place_siblings(top, 0, top.sum(shown => need_of(shown, sizes)), sizes, edit spans)
+  place_siblings(top, 0, top.sum(shown => least_length(shown, sizes)), sizes, edit spans)
   spans
 }
 
@@ -192,9 +192,9 @@ fn lower(tree: Tree, take header: Header) -> Header {
     thickness = header.thickness()
     for tier in tiers {
       sideways = all.filter(shown => header.sideways.has(shown.label.text))
-      limits = sideways.filter(shown => tier_of(shown) == tier).map(shown => header.reach_of(shown))
-      for limit in limits.sorted() {
-        rest = sideways.filter(shown => tier_of(shown) != tier or header.reach_of(shown) < limit)
+      in_tier = sideways.filter(shown => tier_of(shown) == tier)
+      for cutoff in in_tier.map(shown => header.reach_of(shown)).sorted() {
+        rest = sideways.filter(shown => tier_of(shown) != tier or header.reach_of(shown) < cutoff)
         trial = place(tree, false, rest)
         if trial.length() > header.length() { continue }
         if trial.thickness() < header.thickness() { header = trial }
