@@ -13,26 +13,18 @@ import ./outline {
 }
 import ./placement { Placement }
 import ./sticky { is_aligned, place_label }
-import ./tree { Align, Form, HeadingPath, Kind, Length, Limit, Side, Tree, max_length }
+import ./tree { Form, HeadingPath, Kind, Length, Limit, Settings, Side, Tree, max_length }
 import ./turning { excess_of, find_better, has_room_to_turn, is_narrow }
 
 pub type Axis {
   pub readonly direction: Direction,
   outline: Outline,
   placement: Placement,
-  align_x: Align,
-  align_y: Align,
-  turn_up_to: Length,
-  header_limit: Limit?,
-  label_limit: Limit?,
-  side_to_pin: Side?,
+  settings: Settings,
   pub readonly is_squeezed: ProofOnly<Bool> = proof_only(false),
 }
   claim @placement.suits(@outline, @direction)
-  claim @align_x == @outline.tree.align_x and @align_y == @outline.tree.align_y
-  claim @turn_up_to == @outline.tree.turn_up_to
-  claim @header_limit == @outline.tree.header_limit and @label_limit == @outline.tree.label_limit
-  claim @side_to_pin == @outline.tree.side_to_pin()
+  claim @settings == @outline.tree.settings()
   claim if @is_squeezed {
     labels_give_way(@outline, @placement, @direction)
   } else {
@@ -40,7 +32,7 @@ pub type Axis {
   }
 
   // Turning never takes a column header over its limit, so one that's squeezed is all upright.
-  claim if @direction is :columns and @header_limit is some(limit) {
+  claim if @direction is :columns and @settings.header_limit is some(limit) {
     @placement.thickness() <= limit or not @placement.is_sideways.has(true)
   }
 
@@ -64,17 +56,7 @@ pub fn Axis.new(tree: Tree, direction: Direction) -> Axis {
 
   outline = Outline(tree)
   placement = Placement(outline, direction, List.filled(outline.nodes.size, false))
-  Axis {
-    direction,
-    outline,
-    placement,
-    align_x: tree.align_x,
-    align_y: tree.align_y,
-    turn_up_to: tree.turn_up_to,
-    header_limit: tree.header_limit,
-    label_limit: tree.label_limit,
-    side_to_pin: tree.side_to_pin(),
-  }
+  Axis { direction, outline, placement, settings: tree.settings() }
 }
 
 // Turns narrow headings sideways, if that shrinks the table that this axis makes with the other.
@@ -88,12 +70,12 @@ pub fn Axis.turn_headings(edit self, other: Axis) {
       and @excess() < (old self).excess())
   claim @tree() == (old self).tree()
 
-  limit = if @header_limit is some(most) { Int(most) } else { max_extent }
+  limit = if @settings.header_limit is some(most) { Int(most) } else { max_extent }
 
   // Turning only ever thins a row header, so just the columns' limit can stand in its way.
   is_candidate = List.filled_by(@outline.nodes.size, index => {
     node = @outline.nodes[index]
-    node.fit.width <= @turn_up_to
+    node.fit.width <= @settings.turn_up_to
       and is_narrow(node.fit, @outline.body_sizes[index], @direction)
       and (@direction is :rows or has_room_to_turn(node, @placement.levels, limit))
   })
@@ -115,7 +97,7 @@ pub fn Axis.squeeze(edit self) {
   claim @is_squeezed_from(old self)
   claim @spares_labels_of(old self)
 
-  limit = @header_limit else return
+  limit = @settings.header_limit else return
   if @thickness() <= limit { return }
 
   levels = @squeezed_levels(limit)
@@ -180,7 +162,7 @@ spec fn Axis.is_cut(self, index: Int) -> Bool {
 
 // Shares the header limit among the levels, by what their labels need.
 fn Axis.squeezed_levels(self, limit: Limit) -> Levels {
-  proved require not @is_squeezed and @header_limit == limit and @thickness() > limit
+  proved require not @is_squeezed and @settings.header_limit == limit and @thickness() > limit
 
   spec edges = @placement.levels.edges
   claim result.thickness() == limit and result.edges.size == edges.size
@@ -221,11 +203,11 @@ fn Axis.need_of(self, index: Size) -> Length {
   others = @outline.labels[index].other_forms
   for at, form in others {
     invariant every each in others[..at] {
-      each.width > (@label_limit else max_length)
+      each.width > (@settings.label_limit else max_length)
         or need <= if @direction is :rows { each.width } else { each.height }
     }
 
-    if form.width <= (@label_limit else max_length) {
+    if form.width <= (@settings.label_limit else max_length) {
       need = min(need, if @direction is :rows { form.width } else { form.height })
     }
   }
@@ -241,7 +223,7 @@ fn Axis.fit_in(self, levels: Levels, index: Size) -> Fit {
   spec band = levels.band(@outline.nodes[index])
   claim result.gives_way(
     @outline.entries[index].label,
-    @label_limit,
+    @settings.label_limit,
     band.end - band.start,
     @direction,
     @placement.is_sideways[index],
@@ -249,7 +231,8 @@ fn Axis.fit_in(self, levels: Levels, index: Size) -> Fit {
 
   node = @outline.nodes[index]
   is_sideways = @placement.is_sideways[index]
-  room = usual_room(@label_limit).in_cell(levels.band(node).size(), @direction, is_sideways)
+  room =
+    usual_room(@settings.label_limit).in_cell(levels.band(node).size(), @direction, is_sideways)
   if is_sideways { node.fit.cut_to(room) } else { best_fit(@outline.labels[index], room) }
 }
 
@@ -560,8 +543,18 @@ fn Axis.heading_cell(self, index: Size, frame: Frame) -> HeadingCell? {
   proof entry_leads_back(@outline, index)
   is_sideways = @placement.is_sideways[index]
   label_area = Rect.of(
-    place_label(node.fit.shown_width(is_sideways), @align_x, whole.x_span(), area.x_span()),
-    place_label(node.fit.shown_height(is_sideways), @align_y, whole.y_span(), area.y_span()),
+    place_label(
+      node.fit.shown_width(is_sideways),
+      @settings.align_x,
+      whole.x_span(),
+      area.x_span(),
+    ),
+    place_label(
+      node.fit.shown_height(is_sideways),
+      @settings.align_y,
+      whole.y_span(),
+      area.y_span(),
+    ),
   )
 
   Form { text, width, height } = @outline.form(index)

@@ -163,7 +163,7 @@ fn Axis.split(self, frame: Frame) -> (Frame, Frame) {
 
   proof total_is_at_an_end(self)
   (start, end) = (frame.along.start, frame.along.end)
-  if @side_to_pin is some(side) {
+  if @settings.side_to_pin is some(side) {
     size = @total_size(side)
     if size <= (end - start) / 2 {
       if side is :before and frame.scroll > 0 {
@@ -190,7 +190,7 @@ fn Frame.cut_at(self, position: Int, first_scroll: Int, second_scroll: Int) -> (
 }
 
 fn Axis.total_size(self, side: Side) -> Int {
-  proved require @side_to_pin == side
+  proved require @settings.side_to_pin == side
   claim result == @total_span().end - @total_span().start
 
   proof total_is_at_an_end(self)

@@ -80,6 +80,27 @@ internal fn Tree.side_to_pin(self) -> Side? {
   if @is_total_pinned { @total?.side } else { none }
 }
 
+// What a layout keeps of a tree, besides its visible headings.
+internal data Settings {
+  align_x: Align,
+  align_y: Align,
+  turn_up_to: Length,
+  header_limit: Limit?,
+  label_limit: Limit?,
+  side_to_pin: Side?,
+}
+
+internal fn Tree.settings(self) -> Settings {
+  Settings {
+    align_x: @align_x,
+    align_y: @align_y,
+    turn_up_to: @turn_up_to,
+    header_limit: @header_limit,
+    label_limit: @label_limit,
+    side_to_pin: @side_to_pin(),
+  }
+}
+
 internal fn Tree.has_limits(self) -> Bool { @header_limit is not none or @label_limit is not none }
 
 // An open group stands over other headings. Each other kind has a slot: a row or a column of cells.
