@@ -2,8 +2,10 @@
 // shows.
 part pinning, proofs/axis, proofs/pinning
 
+import ./cells { HeadingCell, Slot }
 import ./entries { Entry, slots_in, top_entry, total_entry, visible_in }
 import ./fitting { Fit, best_fit, usual_room }
+import ./frame { Frame, Pane }
 import ./geometry { Direction, Rect, Span }
 import ./levels { Levels }
 import ./outline {
@@ -12,7 +14,7 @@ import ./outline {
   slots_are_numbered,
 }
 import ./placement { Placement }
-import ./sticky { is_aligned, place_label }
+import ./sticky { place_label }
 import ./tree { Form, HeadingPath, Kind, Length, Limit, Settings, Side, Tree, max_length }
 import ./turning { excess_of, find_better, has_room_to_turn, is_narrow }
 
@@ -281,108 +283,6 @@ pub fn Axis.slot_count(self) -> Size {
   @outline.slot_counts[root]
 }
 
-// A window as one axis sees it.
-pub data Frame {
-  along: Span,  // The part of the window that the other axis's header leaves free.
-  across: Span,
-  scroll: Int,  // The position on the axis that's shown at along.start.
-} where 0 <= along.start <= along.end <= 1 << 56 and 0 <= across.start <= across.end <= 1 << 56
-
-fn Frame.to_window(self, span: Span) -> Span {
-  // Some of the span is in the frame, so the scroll position is too near it to overflow.
-  proved require 0 <= span.start <= span.end <= max_extent
-  proved require @scroll < span.end and span.start < @to_axis(@along.end)
-
-  Span { start: span.start - @scroll + @along.start, end: span.end - @scroll + @along.start }
-}
-
-// Whether the frame shows some of an axis of this length at a position in the window.
-pub spec fn Frame.shows(self, along: Int, length: Int) -> Bool {
-  @along.start <= along < @along.end and 0 <= @to_axis(along) < length
-}
-
-spec fn Frame.shift(self) -> Int { @along.start - @scroll }
-
-spec fn Frame.to_axis(self, along: Int) -> Int { along - @along.start + @scroll }
-
-pub data HeadingCell {
-  area: Rect,  // The part that's visible, which is never empty.
-  whole: Rect,  // The cell before it was clipped.
-  label_area: Rect,  // Inside `area` if it fits there. It's not clipped, so clip to `area` to draw.
-  is_sideways: Bool,  // If so, label_area has the label's width as its height.
-  text: Text,  // That of the chosen form, in full even if it's cut.
-  form: Size = 0,  // 0 for the label itself, 1 for the first of its other forms, and so on.
-  is_cut: Bool = false,  // If so, label_area is smaller than that form.
-  path: HeadingPath,
-}
-
-// The label is wholly visible if there's room for that. Each dimension counts by itself.
-pub spec fn HeadingCell.keeps_label_in_sight(self) -> Bool {
-  (label, area) = (@label_area, @area)
-  (label.width > area.width or area.x <= label.x <= area.x + area.width - label.width)
-    and (label.height > area.height or area.y <= label.y <= area.y + area.height - label.height)
-}
-
-// The label is inside the unclipped cell, and is only turned if the cell is too narrow for it.
-pub spec fn HeadingCell.holds_label(self) -> Bool {
-  (label, whole) = (@label_area, @whole)
-  whole.x <= label.x <= whole.x + whole.width - label.width
-    and whole.y <= label.y <= whole.y + whole.height - label.height
-    and (not @is_sideways or label.height > whole.width)
-}
-
-// The label is aligned as the tree asks, is within its label limit, and is only turned if the tree
-// allows that.
-pub spec fn HeadingCell.obeys(self, tree: Tree) -> Bool {
-  (label, whole, area) = (@label_area, @whole, @area)
-  is_aligned(tree.align_x, (label.x, label.width), (whole.x, whole.width), (area.x, area.width))
-    and is_aligned(
-      tree.align_y,
-      (label.y, label.height),
-      (whole.y, whole.height),
-      (area.y, area.height),
-    )
-    and (not @is_sideways or 0 < label.width < label.height <= tree.turn_up_to)
-    and @label_width() <= (tree.label_limit else max_length)
-}
-
-// The label's size as it reads.
-pub spec fn HeadingCell.label_width(self) -> Int {
-  if @is_sideways { @label_area.height } else { @label_area.width }
-}
-
-pub spec fn HeadingCell.label_height(self) -> Int {
-  if @is_sideways { @label_area.width } else { @label_area.height }
-}
-
-// The cell has this heading's path, and the text of the form that it names. Its label has the size
-// that the caller measured for that form, or is smaller and says that it's cut.
-pub spec fn HeadingCell.shows(self, entry: Entry) -> Bool {
-  form = entry.label.forms().get(@form) else return false
-  entry.has_path(@path)
-    and @text == form.text
-    and @label_width() <= form.width
-    and @label_height() <= form.height
-    and @is_cut == (@label_width() != form.width or @label_height() != form.height)
-}
-
-// An upright label isn't cut while one of its forms would fit.
-pub spec fn HeadingCell.is_cut_only_at_need(self, entry: Entry, tree: Tree) -> Bool {
-  widest = min(@whole.width, tree.label_limit else max_length)
-  not @is_cut
-    or @is_sideways
-    or every form in entry.label.forms() { form.width > widest or form.height > @whole.height }
-}
-
-// The visible area is all of the cell that's inside these edges, and isn't empty.
-pub spec fn HeadingCell.is_clipped_to(self, left: Int, top: Int, right: Int, bottom: Int) -> Bool {
-  max(@whole.x, left) == @area.x < @area.x + @area.width == min(@whole.x + @whole.width, right)
-    and max(@whole.y, top)
-      == @area.y
-      < @area.y + @area.height
-      == min(@whole.y + @whole.height, bottom)
-}
-
 // The cell shows one of the tree's visible headings, in that heading's place moved along by
 // `shift`.
 pub spec fn Axis.has_cell(self, cell: HeadingCell, shift: Int) -> Bool {
@@ -423,51 +323,6 @@ spec fn Axis.is_clipped(self, cell: HeadingCell, frame: Frame) -> Bool {
   }
 
   cell.is_clipped_to(x.start, y.start, x.end, y.end)
-}
-
-// A row or a column of body cells.
-pub data Slot {
-  index: Size,  // Among all the table's rows or columns, from 0.
-  span: Span,   // The part that's visible, which is never empty.
-  whole: Span,  // The slot before it was clipped.
-  path: HeadingPath,
-} where span.is_measurable() and whole.is_measurable()
-
-// The visible span is all of the slot that's in start..end, and isn't empty.
-pub spec fn Slot.is_clipped_to(self, start: Int, end: Int) -> Bool {
-  max(@whole.start, start) == @span.start < @span.end == min(@whole.end, end)
-}
-
-// A slot is exactly as long as its own heading, lies within each group on its path, and is clear of
-// every other heading.
-pub spec fn Slot.lines_up_with(self, heading: HeadingPath, start: Int, length: Int) -> Bool {
-  span_lines_up(@whole, @path, heading, start, start + length)
-}
-
-// The same goes for its visible part, and that of the heading.
-pub spec fn Slot.visibly_lines_up_with(
-  self,
-  heading: HeadingPath,
-  start: Int,
-  length: Int,
-) -> Bool {
-  span_lines_up(@span, @path, heading, start, start + length)
-}
-
-spec fn span_lines_up(
-  span: Span,
-  path: HeadingPath,
-  heading: HeadingPath,
-  start: Int,
-  end: Int,
-) -> Bool {
-  if heading == path {
-    span.start == start and span.end == end
-  } else if heading.leads_to(path) {
-    start <= span.start and span.end <= end
-  } else {
-    span.end <= start or end <= span.start
-  }
 }
 
 // The slot has the path and at least the cell size that the tree has at its index. It's in that

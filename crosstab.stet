@@ -7,10 +7,10 @@ pub module
 must only panic explicitly
 must terminate
 
-import ./axis {
-  Axis, Frame, Pane, each_is_shown_in_turn, slot_lines_up, total_is_in_sight, tree_is_laid_out,
-}
+import ./axis { Axis, each_is_shown_in_turn, slot_lines_up, total_is_in_sight, tree_is_laid_out }
+import ./cells
 import ./entries { slots_in }
+import ./frame { Frame, Pane }
 import ./geometry
 import ./outline { too_many_headings }
 import ./tree
@@ -29,8 +29,8 @@ pub type Kind = tree.Kind
 pub type HeadingPath = tree.HeadingPath
 pub type Span = geometry.Span
 pub type Rect = geometry.Rect
-pub type HeadingCell = axis.HeadingCell
-pub type Slot = axis.Slot
+pub type HeadingCell = cells.HeadingCell
+pub type Slot = cells.Slot
 pub type Entry = entries.Entry  // Only claims use this.
 
 // A table whose headings have been placed. It keeps its own copy of what it needs from the trees.

@@ -1,13 +1,6 @@
 // Keeps a tree's total in sight while the rest of its axis scrolls.
 part of axis
 
-// Part of a window along an axis, and how far what it shows has moved from its place on the axis.
-pub spec data Pane { start: Int, end: Int, shift: Int }
-
-spec fn Frame.pane(self) -> Pane {
-  Pane { start: @along.start, end: @along.end, shift: @shift() }
-}
-
 // Where the tree's total lies along the axis, before any scrolling.
 spec fn Axis.total_span(self) -> Span {
   total = @tree().total else return Span { start: 0, end: 0 }
@@ -69,8 +62,6 @@ pub spec fn Axis.shows_slot(self, slot: Slot, body: Pane) -> Bool {
 pub spec fn Axis.may_overlap(self, a: HeadingPath, b: HeadingPath, body: Pane) -> Bool {
   @pin_offset(body) != 0 and a.is_total() != b.is_total()
 }
-
-pub spec fn Slot.is_whole_total(self) -> Bool { @path.is_total() and @span == @whole }
 
 // Each leaf, collapsed group and subtotal is among the slots if the body is scrolled to it.
 pub spec fn Axis.shows_each_in_turn(self, slots: [Slot], body: Pane) -> Bool {
@@ -178,15 +169,6 @@ fn Axis.split(self, frame: Frame) -> (Frame, Frame) {
   }
 
   frame.cut_at(end, frame.scroll, frame.scroll)
-}
-
-fn Frame.cut_at(self, position: Int, first_scroll: Int, second_scroll: Int) -> (Frame, Frame) {
-  proved require @along.start <= position <= @along.end
-
-  (
-    Frame { ..self, along: Span { start: @along.start, end: position }, scroll: first_scroll },
-    Frame { ..self, along: Span { start: position, end: @along.end }, scroll: second_scroll },
-  )
 }
 
 fn Axis.total_size(self, side: Side) -> Int {
