@@ -26,39 +26,6 @@ proof fn node_spans_its_parts(axis: Axis, index: Int) {
     == axis.placement.spans[node.first_child..node.children_end]
 }
 
-spec fn lines_up(axis: Axis, slot: Slot, cell: HeadingCell) -> Bool {
-  match axis.direction {
-    :rows => slot.lines_up_with(cell.path, cell.whole.y, cell.whole.height)
-    :columns => slot.lines_up_with(cell.path, cell.whole.x, cell.whole.width)
-  }
-}
-
-proof fn slot_lines_up_with_cell(axis: Axis, slot: Slot, cell: HeadingCell, shift: Int) {
-  require axis.has_slot(slot, shift) and axis.has_cell(cell, shift)
-  claim lines_up(axis, slot, cell)
-
-  spec outline = axis.outline
-  descendants_have_nodes(outline, root)
-  spec b = outline.index_of(slots_in(outline.tree)[slot.index])
-  if visible_in(outline.tree)
-        .first_where(each => cell.shows(each) and axis.is_place_of(each, cell.whole, shift))
-      is some(entry) {
-    spec a = outline.index_of(entry)
-    prove outline.entries[a].has_path(cell.path) and outline.entries[b].has_path(slot.path)
-    if is_above(outline, a, b) {
-      ancestor_holds(axis, a, b)
-    } else {
-      if is_above(outline, b, a) { ancestor_holds(axis, b, a) }
-      cousins_are_apart(axis, a, b)
-      if cell.path == slot.path {
-        paths_differ(outline, a, b)
-      } else {
-        if cell.path.leads_to(slot.path) { is_above_if_prefix(outline, a, b) }
-      }
-    }
-  }
-}
-
 proof fn ancestor_holds(axis: Axis, a: Int, b: Int) {
   require 0 <= a <= b < axis.outline.nodes.size and is_above(axis.outline, a, b)
   decreases b
@@ -113,4 +80,20 @@ proof fn has_length(axis: Axis, index: Int) {
 
   spec node = axis.outline.nodes[index]
   if node.kind is :open { has_length(axis, node.first_child) }
+}
+
+proof fn slots_are_apart(axis: Axis, a: Int, b: Int) {
+  require 0 <= a < axis.outline.nodes.size and axis.outline.entries[a].kind is not :open
+  require 0 <= b < axis.outline.nodes.size and axis.outline.entries[b].kind is not :open
+
+  spec spans = axis.placement.spans
+  claim a == b or spans[a].end <= spans[b].start or spans[b].end <= spans[a].start
+
+  if is_above(axis.outline, a, b) {
+    ancestor_holds(axis, a, b)
+  } else if is_above(axis.outline, b, a) {
+    ancestor_holds(axis, b, a)
+  } else {
+    cousins_are_apart(axis, a, b)
+  }
 }

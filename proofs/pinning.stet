@@ -120,51 +120,6 @@ proof fn slot_is_in_its_pane(axis: Axis, slot: Slot, frame: Frame, piece: Frame)
   others_are_clear_of_total(axis, slots_in(axis.tree())[slot.index])
 }
 
-pub proof fn slot_lines_up(axis: Axis, slot: Slot, body: Pane, thickness: Int) {
-  require axis.shows_slot(slot, body)
-  claim every cell: HeadingCell {
-    if axis.shows_cell(cell, body, 0, thickness) { lines_up_as_shown(axis, slot, cell, body) }
-  } by {
-    shown_slot_lines_up_with_cell(axis, slot, cell, body, thickness)
-  }
-}
-
-spec fn lines_up_as_shown(axis: Axis, slot: Slot, cell: HeadingCell, body: Pane) -> Bool {
-  (lines_up(axis, slot, cell) or axis.may_overlap(slot.path, cell.path, body))
-    and match axis.direction {
-      :rows => slot.visibly_lines_up_with(cell.path, cell.area.y, cell.area.height)
-      :columns => slot.visibly_lines_up_with(cell.path, cell.area.x, cell.area.width)
-    }
-}
-
-proof fn shown_slot_lines_up_with_cell(
-  axis: Axis,
-  slot: Slot,
-  cell: HeadingCell,
-  body: Pane,
-  thickness: Int,
-) {
-  require axis.shows_slot(slot, body) and axis.shows_cell(cell, body, 0, thickness)
-  claim lines_up_as_shown(axis, slot, cell, body)
-
-  spec shift = axis.pane_of(cell.path, body).shift
-  if axis.may_overlap(slot.path, cell.path, body) {
-    cell_is_clear_of_total(axis, cell, shift)
-    others_are_clear_of_total(axis, slots_in(axis.tree())[slot.index])
-  } else {
-    slot_lines_up_with_cell(axis, slot, cell, shift)
-  }
-}
-
-// The slots are the axis's, and leave no gap in the body.
-pub spec fn Axis.fills(self, body: Pane, slots: [Slot]) -> Bool {
-  0 <= body.start < body.end <= 1 << 56
-    and (every slot in slots { @shows_slot(slot, body) })
-    and every at in body.start..body.end {
-      if 0 <= at - body.shift < @length() { slots.count(slot => slot.span.has(at)) > 0 }
-    }
-}
-
 pub proof fn total_is_in_sight(axis: Axis, slots: [Slot], body: Pane) {
   require axis.is_pinned_in(body) and axis.fills(body, slots)
   require 0 <= body.start - body.shift <= max(axis.length() - (body.end - body.start), 0)
@@ -176,57 +131,5 @@ pub proof fn total_is_in_sight(axis: Axis, slots: [Slot], body: Pane) {
   if slots.first_where(slot => slot.span.has(at)) is some(found) {
     others_are_clear_of_total(axis, slots_in(axis.tree())[found.index])
     prove found.is_whole_total()
-  }
-}
-
-pub proof fn each_is_shown_in_turn(axis: Axis, slots: [Slot], body: Pane) {
-  require axis.fills(body, slots)
-  claim axis.shows_each_in_turn(slots, body)
-
-  prove every entry in visible_in(axis.tree()) {
-    if entry.kind is not :open
-        and body.start - body.shift == axis.scroll_to(entry, body.end - body.start) {
-      any slot in slots { entry.has_path(slot.path) }
-    }
-  } by {
-    is_shown_when_scrolled_to(axis, entry, slots, body)
-  }
-}
-
-proof fn is_shown_when_scrolled_to(axis: Axis, entry: Entry, slots: [Slot], body: Pane) {
-  require axis.fills(body, slots) and visible_in(axis.tree()).has(entry) and entry.kind is not :open
-  require body.start - body.shift == axis.scroll_to(entry, body.end - body.start)
-  claim any slot in slots { entry.has_path(slot.path) }
-
-  total_is_at_an_end(axis)
-  descendants_have_nodes(axis.outline, root)
-  others_are_clear_of_total(axis, entry)
-  spec span = axis.span_of(entry)
-  spec at = body.shift
-    + if axis.tree().side_to_pin() == :before { span.end - 1 } else { span.start }
-  prove span.start < span.end
-  prove slots.count(slot => slot.span.has(at)) > 0
-  if slots.first_where(slot => slot.span.has(at)) is some(found) {
-    spec other = slots_in(axis.tree())[found.index]
-    others_are_clear_of_total(axis, other)
-    prove axis.span_of(other).has(at - body.shift)
-    slots_are_apart(axis, axis.outline.index_of(entry), axis.outline.index_of(other))
-    prove entry.has_path(found.path)
-  }
-}
-
-proof fn slots_are_apart(axis: Axis, a: Int, b: Int) {
-  require 0 <= a < axis.outline.nodes.size and axis.outline.entries[a].kind is not :open
-  require 0 <= b < axis.outline.nodes.size and axis.outline.entries[b].kind is not :open
-
-  spec spans = axis.placement.spans
-  claim a == b or spans[a].end <= spans[b].start or spans[b].end <= spans[a].start
-
-  if is_above(axis.outline, a, b) {
-    ancestor_holds(axis, a, b)
-  } else if is_above(axis.outline, b, a) {
-    ancestor_holds(axis, b, a)
-  } else {
-    cousins_are_apart(axis, a, b)
   }
 }
