@@ -4,7 +4,11 @@ part of axis
 // Cuts a frame in two, one after the other. A pinned total that has to leave its own place gets one
 // of them to itself, scrolled to show it. Otherwise the first is the whole frame.
 fn Axis.split(self, frame: Frame) -> (Frame, Frame) {
-  claim @is_piece_of(frame, result.0) and @is_piece_of(frame, result.1)
+  claim @shows_part_of(frame, result.0) and @shows_part_of(frame, result.1) by {
+    piece_shows_its_part(self, frame, result.0)
+    piece_shows_its_part(self, frame, result.1)
+  }
+
   claim every along: Int {
     Int(result.0.shows(along, @length())) + Int(result.1.shows(along, @length()))
       == Int(@shows_at(frame, along))
@@ -84,4 +88,18 @@ pub spec fn Axis.pane_of(self, path: HeadingPath, body: Pane) -> Pane {
 // Whether one of these is a total that has left its own place, and so may lie over the other.
 pub spec fn Axis.may_overlap(self, a: HeadingPath, b: HeadingPath, body: Pane) -> Bool {
   @pin_offset(body) != 0 and a.is_total() != b.is_total()
+}
+
+// Whatever the piece shows by plain scrolling is placed and clipped as the whole frame calls for.
+spec fn Axis.shows_part_of(self, frame: Frame, piece: Frame) -> Bool {
+  piece.across == frame.across
+    and (every cell: HeadingCell {
+      not (@has_cell(cell, piece.shift()) and @is_clipped(cell, piece))
+        or @shows_cell(cell, frame.pane(), frame.across.start, frame.across.end)
+    })
+    and every slot: Slot {
+      not (@has_slot(slot, piece.shift())
+          and slot.is_clipped_to(piece.along.start, piece.along.end))
+        or @shows_slot(slot, frame.pane())
+    }
 }

@@ -20,23 +20,7 @@ pub fn Axis.heading_cells(self, frame: Frame) -> List<HeadingCell> {
   }
 
   (first, second) = @split(frame)
-  (early, late) = (@frame_cells(first), @frame_cells(second))
-
-  // A piece that holds the total shows nothing else, so each cell is in its own pane.
-  prove every cell in early {
-    @shows_cell(cell, frame.pane(), frame.across.start, frame.across.end)
-  } by {
-    cell_is_in_its_pane(self, cell, frame, first)
-  }
-
-  // The same goes for the second piece.
-  prove every cell in late {
-    @shows_cell(cell, frame.pane(), frame.across.start, frame.across.end)
-  } by {
-    cell_is_in_its_pane(self, cell, frame, second)
-  }
-
-  early + late
+  @frame_cells(first) + @frame_cells(second)
 }
 
 // Returns the slots that the frame shows, in order.
@@ -47,19 +31,7 @@ pub fn Axis.slots(self, frame: Frame) -> List<Slot> {
   }
 
   (first, second) = @split(frame)
-  (early, late) = (@frame_slots(first), @frame_slots(second))
-
-  // As with the cells, each slot of the first piece is in its own pane.
-  prove every slot in early { @shows_slot(slot, frame.pane()) } by {
-    slot_is_in_its_pane(self, slot, frame, first)
-  }
-
-  // So is each of the second.
-  prove every slot in late { @shows_slot(slot, frame.pane()) } by {
-    slot_is_in_its_pane(self, slot, frame, second)
-  }
-
-  early + late
+  @frame_slots(first) + @frame_slots(second)
 }
 
 // Returns the heading cells that the frame shows, each group before its children.

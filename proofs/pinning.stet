@@ -70,12 +70,27 @@ spec fn Axis.is_piece_of(self, frame: Frame, piece: Frame) -> Bool {
       })
 }
 
-proof fn cell_is_in_its_pane(axis: Axis, cell: HeadingCell, frame: Frame, piece: Frame) {
+// A piece that holds the total shows nothing else, so each cell and each slot is in its own pane.
+proof fn piece_shows_its_part(axis: Axis, frame: Frame, piece: Frame) {
   require axis.is_piece_of(frame, piece)
-  require axis.has_cell(cell, piece.shift()) and axis.is_clipped(cell, piece)
-  claim axis.shows_cell(cell, frame.pane(), frame.across.start, frame.across.end)
+  claim axis.shows_part_of(frame, piece)
 
-  cell_is_clear_of_total(axis, cell, piece.shift())
+  prove every cell: HeadingCell {
+    if axis.has_cell(cell, piece.shift()) and axis.is_clipped(cell, piece) {
+      axis.shows_cell(cell, frame.pane(), frame.across.start, frame.across.end)
+    }
+  } by {
+    cell_is_clear_of_total(axis, cell, piece.shift())
+  }
+
+  prove every slot: Slot {
+    if axis.has_slot(slot, piece.shift())
+        and slot.is_clipped_to(piece.along.start, piece.along.end) {
+      axis.shows_slot(slot, frame.pane())
+    }
+  } by {
+    others_are_clear_of_total(axis, slots_in(axis.tree())[slot.index])
+  }
 }
 
 proof fn cell_is_clear_of_total(axis: Axis, cell: HeadingCell, shift: Int) {
@@ -109,15 +124,6 @@ spec fn Axis.is_total_or_clear(self, depth: Int, kind: Kind, start: Int, end: In
     } else {
       end <= total.start or total.end <= start
     }
-}
-
-proof fn slot_is_in_its_pane(axis: Axis, slot: Slot, frame: Frame, piece: Frame) {
-  require axis.is_piece_of(frame, piece)
-  require axis.has_slot(slot, piece.shift())
-    and slot.is_clipped_to(piece.along.start, piece.along.end)
-  claim axis.shows_slot(slot, frame.pane())
-
-  others_are_clear_of_total(axis, slots_in(axis.tree())[slot.index])
 }
 
 pub proof fn total_is_in_sight(axis: Axis, slots: [Slot], body: Pane) {
