@@ -239,7 +239,7 @@ The claims are on `lay_out`, `lay_out_unsqueezed`, `Layout.view` and `View.body`
 ## What's only tested
 Random tables and windows are compared, field by field, with [a slow, plain layout](tests/plain_layout.tests). That and the examples cover:
 - That rows, columns and headers are no larger than they need to be, and how a long parent's spare room is shared.
-- How much each level gives up in a squeeze. One step of that is proved in [squeezing.stet](squeezing.stet): that the thickest of those above their needs give way first.
+- How much each level gives up in a squeeze. One step of that is proved in [shrinking.stet](shrinking.stet): that the thickest of those above their needs give way first.
 - Which headings turn. The proofs would allow a table in which none ever did.
 - Measuring how far the row levels pass their limit, which breaks a tie in turning.
 - That turning changes no row's height in a table without limits.

@@ -1,7 +1,8 @@
-// The rows or the columns of a table once they're laid out, and the part of them that a window
-// shows.
-part viewing, searching, pinning
-part proofs/axis, proofs/viewing, proofs/pinning
+// The rows or the columns of a table.
+//
+// An axis is laid out upright, and then turned and squeezed. After that it's only viewed.
+part squeezing, viewing, searching, pinning
+part proofs/axis, proofs/squeezing, proofs/viewing, proofs/pinning
 
 import ./cells { HeadingCell, Slot }
 import ./entries { Entry, slots_in, top_entry, total_entry, visible_in }
@@ -10,11 +11,12 @@ import ./frame { Frame, Pane }
 import ./geometry { Direction, Rect, Span }
 import ./levels { Levels }
 import ./outline {
-  Outline, descendants_have_nodes, entry_leads_back, is_above, is_above_if_prefix, max_extent,
+  Node, Outline, descendants_have_nodes, entry_leads_back, is_above, is_above_if_prefix, max_extent,
   node_is_visible, paths_differ, root, root_is_above, descendants_are_beneath, slots_are_counted,
   slots_are_numbered,
 }
 import ./placement { Placement }
+import ./shrinking { Allowance, shrink, total_need, total_size }
 import ./sticky { place_label }
 import ./tree { Form, HeadingPath, Kind, Length, Limit, Settings, Side, Tree, max_length }
 import ./turning { excess_of, find_better, has_room_to_turn, is_narrow }
@@ -38,19 +40,6 @@ pub type Axis {
   claim if @direction is :columns and @settings.header_limit is some(limit) {
     @placement.thickness() <= limit or not @placement.is_sideways.has(true)
   }
-
-spec fn labels_give_way(outline: Outline, placement: Placement, direction: Direction) -> Bool {
-  placement.is_sideways.size == outline.nodes.size and every i, node in outline.nodes {
-    placement.levels.has_level_of(node)
-      and node.fit.gives_way(
-        outline.entries[i].label,
-        outline.tree.label_limit,
-        placement.levels.band(node).end - placement.levels.band(node).start,
-        direction,
-        placement.is_sideways[i],
-      )
-  }
-}
 
 // Lays out a tree with every heading upright.
 pub fn Axis.new(tree: Tree, direction: Direction) -> Axis {
@@ -88,156 +77,18 @@ pub fn Axis.turn_headings(edit self, other: Axis) {
   @placement = better
 }
 
-// How far the levels pass the header limit, without stretched headings.
-pub spec fn Axis.excess(self) -> Int {
-  limit = @tree().header_limit else return 0
-  excess_of(@placement, @outline, @direction, limit)
+pub fn Axis.length(self) -> Int { @placement.length() }
+
+pub fn Axis.thickness(self) -> Int { @placement.thickness() }
+
+pub fn Axis.slot_count(self) -> Size {
+  claim result == slots_in(@tree()).size
+
+  proof slots_are_counted(@outline, root)
+  @outline.slot_counts[root]
 }
 
-// Squeezes the header to its limit if it's over that, and has the labels give way.
-pub fn Axis.squeeze(edit self) {
-  proved require not @is_squeezed
-  claim @is_squeezed_from(old self)
-  claim @spares_labels_of(old self)
-
-  limit = @settings.header_limit else return
-  if @thickness() <= limit { return }
-
-  levels = @squeezed_levels(limit)
-  fits = List.filled_by(@outline.nodes.size, index => @fit_in(levels, index))
-  @outline.show(fits)
-  @placement = Placement.in_levels(@outline, @direction, levels, @placement.is_sideways)
-  @is_squeezed = proof_only(true)
-}
-
-// A header that's within its limit is left alone. Any other ends up exactly at its limit, with the
-// same labels sideways.
-pub spec fn Axis.is_squeezed_from(self, before: Axis) -> Bool {
-  if before.tree().header_limit is some(limit) and before.thickness() > limit {
-    @is_squeezed
-      and @thickness() == limit
-      and @tree() == before.tree()
-      and @placement.is_sideways == before.placement.is_sideways
-  } else {
-    not @is_squeezed and identical(self, before)
-  }
-}
-
-// If there's any way to share out the header limit that has room for every label but the stretched
-// headings', none of those labels is cut unless it already was, by the label limit.
-pub spec fn Axis.spares_labels_of(self, before: Axis) -> Bool {
-  every sizes: List<Int> {
-    not before.could_fit_in(sizes) or @cuts_only_stretched(before)
-  }
-}
-
-spec fn Axis.could_fit_in(self, sizes: [Int]) -> Bool {
-  limit = @tree().header_limit else return true
-  sizes.size == @placement.levels.last_level() + 1
-    and sizes.sum() <= limit
-    and (every size in sizes { size >= 0 })
-    and every i, node in @outline.nodes {
-      @placement.levels.is_stretched(node) or @could_fit(i, sizes[node.level])
-    }
-}
-
-spec fn Axis.could_fit(self, index: Int, thickness: Int) -> Bool {
-  0 <= index < @outline.nodes.size
-    and @outline.nodes[index].fit.could_fit(
-      @outline.entries[index].label,
-      @tree().label_limit,
-      thickness,
-      @direction,
-      @placement.is_sideways[index],
-    )
-}
-
-spec fn Axis.cuts_only_stretched(self, before: Axis) -> Bool {
-  @outline.nodes.size == before.outline.nodes.size and every i, node in @outline.nodes {
-    not @is_cut(i) or before.is_cut(i) or @placement.levels.is_stretched(node)
-  }
-}
-
-spec fn Axis.is_cut(self, index: Int) -> Bool {
-  0 <= index < @outline.nodes.size
-    and @outline.nodes[index].fit.is_cut_from(@outline.entries[index].label)
-}
-
-// Shares the header limit among the levels, by what their labels need.
-fn Axis.squeezed_levels(self, limit: Limit) -> Levels {
-  proved require not @is_squeezed and @settings.header_limit == limit and @thickness() > limit
-
-  spec edges = @placement.levels.edges
-  claim result.thickness() == limit and result.edges.size == edges.size
-  claim every a in 0..edges.size {
-    every b in a..edges.size { result.edges[b] - result.edges[a] <= edges[b] - edges[a] }
-  }
-
-  claim every sizes: List<Int> {
-    if @could_fit_in(sizes) {
-      every i, node in @outline.nodes {
-        result.is_stretched(node) or @could_fit(i, result.band(node).size())
-      }
-    }
-  }
-
-  label_needs = List.filled_by(@outline.nodes.size, index => @need_of(index))
-  needs = @placement.levels.needs(@outline.nodes, label_needs)
-  prove every sizes: List<Int> {
-    if @could_fit_in(sizes) {
-      @placement.levels.would_hold(sizes, @outline.nodes, label_needs)
-    }
-  }
-
-  @placement.levels.squeezed(limit, @placement.last_level_own(@outline, @direction), needs)
-}
-
-// The least thickness that a node's label can give way to, without being cut any further.
-fn Axis.need_of(self, index: Size) -> Length {
-  proved require index < @outline.labels.size and not @is_squeezed
-  claim result <= @outline.nodes[index].fit.thickness(@direction, @placement.is_sideways[index])
-  claim every thickness: Int { @could_fit(index, thickness) == (result <= thickness) }
-
-  is_sideways = @placement.is_sideways[index]
-  var need = @outline.nodes[index].fit.thickness(@direction, is_sideways)
-  if is_sideways { return need }
-
-  // If form 0 is within the label limit, it's the one that's shown.
-  others = @outline.labels[index].other_forms
-  for at, form in others {
-    invariant every each in others[..at] {
-      each.width > (@settings.label_limit else max_length)
-        or need <= if @direction is :rows { each.width } else { each.height }
-    }
-
-    if form.width <= (@settings.label_limit else max_length) {
-      need = min(need, if @direction is :rows { form.width } else { form.height })
-    }
-  }
-
-  need
-}
-
-// What there's room for of a node's label, once the header is squeezed to these levels.
-fn Axis.fit_in(self, levels: Levels, index: Size) -> Fit {
-  proved require index < @outline.labels.size and levels.has_level_of(@outline.nodes[index])
-  proved require not @is_squeezed
-
-  spec band = levels.band(@outline.nodes[index])
-  claim result.gives_way(
-    @outline.entries[index].label,
-    @settings.label_limit,
-    band.end - band.start,
-    @direction,
-    @placement.is_sideways[index],
-  )
-
-  node = @outline.nodes[index]
-  is_sideways = @placement.is_sideways[index]
-  room =
-    usual_room(@settings.label_limit).in_cell(levels.band(node).size(), @direction, is_sideways)
-  if is_sideways { node.fit.cut_to(room) } else { best_fit(@outline.labels[index], room) }
-}
+// The rest are terms for claims.
 
 pub spec fn Axis.tree(self) -> Tree { @outline.tree }
 
@@ -273,13 +124,8 @@ pub spec fn Axis.area_with(self, other: Axis) -> Int {
   (@length() + other.thickness()) * (@thickness() + other.length())
 }
 
-pub fn Axis.length(self) -> Int { @placement.length() }
-
-pub fn Axis.thickness(self) -> Int { @placement.thickness() }
-
-pub fn Axis.slot_count(self) -> Size {
-  claim result == slots_in(@tree()).size
-
-  proof slots_are_counted(@outline, root)
-  @outline.slot_counts[root]
+// How far the levels pass the header limit, without stretched headings.
+pub spec fn Axis.excess(self) -> Int {
+  limit = @tree().header_limit else return 0
+  excess_of(@placement, @outline, @direction, limit)
 }
