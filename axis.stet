@@ -19,7 +19,7 @@ import ./placement { Placement }
 import ./shrinking { Allowance, shrink, total_need, total_size }
 import ./sticky { place_label }
 import ./tree { Form, HeadingPath, Kind, Length, Limit, Settings, Side, Tree, max_length }
-import ./turning { excess_of, find_better, has_room_to_turn, is_narrow }
+import ./turning { Turning, excess_of, role_of }
 
 pub type Axis {
   pub readonly direction: Direction,
@@ -62,18 +62,16 @@ pub fn Axis.turn_headings(edit self, other: Axis) {
       and @excess() < (old self).excess())
   claim @tree() == (old self).tree()
 
-  limit = if @settings.header_limit is some(most) { Int(most) } else { max_extent }
+  choice = Turning {
+    outline: @outline,
+    direction: @direction,
+    upright: @placement,
+    other: other.placement,
+    turn_up_to: @settings.turn_up_to,
+    limit: role_of(@settings.header_limit, @direction),
+  }
 
-  // Turning only ever thins a row header, so just the columns' limit can stand in its way.
-  is_candidate = List.filled_by(@outline.nodes.size, index => {
-    node = @outline.nodes[index]
-    node.fit.width <= @settings.turn_up_to
-      and is_narrow(node.fit, @outline.body_sizes[index], @direction)
-      and (@direction is :rows or has_room_to_turn(node, @placement.levels, limit))
-  })
-
-  better =
-    find_better(@outline, @direction, is_candidate, @placement, other.placement, limit) else return
+  better = choice.find_better() else return
   @placement = better
 }
 
