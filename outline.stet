@@ -198,6 +198,63 @@ spec fn Branch.is_beneath(self, entry: Entry) -> Bool {
     or entry.parts == parts_of(entry.positions, entry.texts, @headings, @subtotal)
 }
 
+// One of an open group's parts in the caller's tree: a child, or its subtotal.
+type Part { label: read Label, kind: Kind, position: Size, cell_size: CellSize, branch: Branch }
+
+// Returns a group's children in order, with its subtotal on the side that it asks for.
+fn Branch.parts(self, usual_size: CellSize, group: ProofOnly<Entry>) -> List<Part> {
+  proved require group.kind is :open and @is_beneath(group)
+  claim result.size == group.parts.size == @headings.size + Int(@subtotal is not none)
+  claim every i, part in result { part.is_entry(group.parts[i], group, usual_size) }
+
+  proof children_are_parts(group.positions, group.texts, @headings, @subtotal)
+  spec first = Int(@subtotal is some(sum) and sum.side is :before)
+  var parts = List<Part>()
+  parts.reserve(@headings.size + 1)
+  for position, heading in @headings {
+    invariant parts.size == position
+    invariant every i, part in parts { part.is_entry(group.parts[first + i], group, usual_size) }
+
+    parts.push(Part {
+      label: heading.label,
+      kind: heading.kind(),
+      position,
+      cell_size: heading.cell_size else usual_size,
+      branch: Branch { headings: heading.children, subtotal: heading.subtotal },
+    })
+  }
+
+  if @subtotal is some(sum) {
+    parts.insert(if sum.side is :before { 0 } else { parts.size }, Part {
+      label: sum.label,
+      kind: :subtotal,
+      position: 0,
+      cell_size: sum.cell_size else usual_size,
+      branch: Branch { headings: [], subtotal: none },
+    })
+  }
+
+  parts
+}
+
+spec fn Part.is_entry(self, entry: Entry, parent: Entry, usual_size: Int) -> Bool {
+  @label == entry.label
+    and @branch.is_beneath(entry)
+    and @node(root, 0).stands_for(entry, parent, usual_size)
+}
+
+fn Part.node(self, parent: Size, level: Size) -> Node {
+  Node {
+    text: @label.text,
+    fit: Fit.whole(@label),
+    kind: @kind,
+    level,
+    parent,
+    position: @position,
+    cell_size: @cell_size,
+  }
+}
+
 fn list_visible(tree: Tree) -> (List<Node>, ProofOnly<List<Entry>>, List<Label>) {
   claim is_tree(result.0) and result.0.size <= max_nodes
   claim mirrors(result.0, result.1, tree, result.0.size)
@@ -214,7 +271,7 @@ fn list_visible(tree: Tree) -> (List<Node>, ProofOnly<List<Entry>>, List<Label>)
     cell_size: tree.cell_size,
   }
 
-  // Each of these has an item for each node.
+  // Each of these has an item for each node, except that only a tree with limits keeps its labels.
   var nodes: List<Node> = [top]
   var branches: List<Branch> = [Branch { headings: tree.headings, subtotal: tree.total }]
   var entries: ProofOnly<List<Entry>> = proof_only([top_entry(tree)])
@@ -231,12 +288,19 @@ fn list_visible(tree: Tree) -> (List<Node>, ProofOnly<List<Entry>>, List<Label>)
     if nodes[index].kind is :open {
       branch = branches[index]
       group: ProofOnly<Entry> = proof_only(entries[index])
-      children = children_of(index, nodes[index].level + 1, branch, tree.cell_size, group)
+      parts = branch.parts(tree.cell_size, group)
+      children = parts.map(part => part.node(index, nodes[index].level + 1))
       proof parts_have_own_positions(group.positions, group.texts, branch.headings, branch.subtotal)
       adopt(edit nodes, edit entries, index, children, proof_only(tree))
-      branches.append(branches_of(branch, group))
-      if tree.has_limits() { labels.append(labels_of(branch, group)) }
       if nodes.size > max_nodes { too_many_headings() }
+      for at, part in parts {
+        invariant branches.size == nodes.size - parts.size + at
+        invariant every i, each in branches { each.is_beneath(entries[i]) }
+        invariant are_labels_of(labels, entries[..branches.size], tree)
+
+        branches.push(part.branch)
+        if tree.has_limits() { labels.push(part.label) }
+      }
     }
 
     index += 1
@@ -288,94 +352,6 @@ fn adopt(
 
 spec fn Node.is_new(self, parent: Int, level: Int) -> Bool {
   @parent == parent and @level == level and @first_child == 0 and @children_end == 0
-}
-
-fn children_of(
-  parent: Size,
-  level: Size,
-  branch: Branch,
-  usual_size: CellSize,
-  group: ProofOnly<Entry>,
-) -> List<Node> {
-  proved require group.kind is :open and branch.is_beneath(group)
-  claim stand_for_parts(result, group, usual_size) and are_whole(result, group.parts)
-  claim result.size == branch.headings.size + Int(branch.subtotal is not none)
-  claim every child in result { child.is_new(parent, level) }
-
-  proof children_are_parts(group.positions, group.texts, branch.headings, branch.subtotal)
-  spec first = Int(branch.subtotal is some(sum) and sum.side is :before)
-  var children = List<Node>()
-  for position, heading in branch.headings {
-    invariant children.size == position
-    invariant every i, child in children {
-      child.stands_for(group.parts[first + i], group, usual_size)
-    }
-
-    cell_size = heading.cell_size else usual_size
-    children.push(Node {
-      text: heading.label.text,
-      fit: Fit.whole(heading.label),
-      kind: heading.kind(),
-      level,
-      parent,
-      position,
-      cell_size,
-    })
-  }
-
-  if branch.subtotal is some(sum) {
-    cell_size = sum.cell_size else usual_size
-    node = Node {
-      text: sum.label.text,
-      fit: Fit.whole(sum.label),
-      kind: :subtotal,
-      level,
-      parent,
-      position: 0,
-      cell_size,
-    }
-
-    children.insert(if sum.side is :before { 0 } else { children.size }, node)
-  }
-
-  children
-}
-
-// Returns a branch for each of the nodes that `children_of` returns.
-fn branches_of(branch: Branch, group: ProofOnly<Entry>) -> List<Branch> {
-  proved require group.kind is :open and branch.is_beneath(group)
-  claim result.size == group.parts.size
-  claim every i, each in result { each.is_beneath(group.parts[i]) }
-
-  proof children_are_parts(group.positions, group.texts, branch.headings, branch.subtotal)
-  var branches = List<Branch>()
-  for heading in branch.headings {
-    branches.push(Branch { headings: heading.children, subtotal: heading.subtotal })
-  }
-
-  if branch.subtotal is some(sum) {
-    branches.insert(if sum.side is :before { 0 } else { branches.size }, Branch {
-      headings: [],
-      subtotal: none,
-    })
-  }
-
-  branches
-}
-
-// Returns the label of each of the nodes that `children_of` returns.
-fn labels_of(branch: Branch, group: ProofOnly<Entry>) -> List<Label> {
-  proved require group.kind is :open and branch.is_beneath(group)
-  claim result.size == group.parts.size
-  claim every i, label in result { label == group.parts[i].label }
-
-  proof children_are_parts(group.positions, group.texts, branch.headings, branch.subtotal)
-  var labels = branch.headings.map(heading => heading.label)
-  if branch.subtotal is some(sum) {
-    labels.insert(if sum.side is :before { 0 } else { labels.size }, sum.label)
-  }
-
-  labels
 }
 
 pub spec fn sum_between(values: [Int], start: Int, end: Int) -> Int {
