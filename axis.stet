@@ -15,7 +15,7 @@ import ./outline {
   node_is_visible, paths_differ, root, root_is_above, descendants_are_beneath, slots_are_counted,
   slots_are_numbered,
 }
-import ./placement { Placement }
+import ./placement { Placement, is_fitted_to }
 import ./shrinking { Allowance, shrink, total_need, total_size }
 import ./sticky { place_label }
 import ./tree { Form, HeadingPath, Kind, Length, Limit, Settings, Side, Tree, max_length }

@@ -147,11 +147,24 @@ fn Axis.fit_in(self, levels: Levels, index: Size) -> Fit {
   spec band = levels.band(@outline.nodes[index])
   claim result.gives_way(
     @outline.entries[index].label,
-    @settings.label_limit,
+    @tree().label_limit,
     band.end - band.start,
     @direction,
     @placement.is_sideways[index],
   )
+
+  // A label that was whole stays so, if it has a form that fits.
+  claim if @could_fit(index, band.end - band.start) and not @is_cut(index) {
+    not result.is_cut_from(@outline.entries[index].label)
+  }
+
+  // A sideways row label still has to be sideways, if its cell hasn't grown.
+  spec before = @outline.nodes[index]
+  spec was_sideways = @placement.is_sideways[index]
+  claim if not was_sideways
+      or (@direction is :rows and band.size() <= @placement.levels.band(before).size()) {
+    is_fitted_to(levels, Node { ..before, fit: result }, @tree(), @direction, was_sideways)
+  }
 
   node = @outline.nodes[index]
   is_sideways = @placement.is_sideways[index]
