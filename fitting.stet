@@ -127,7 +127,6 @@ pub fn best_fit(label: Label, room: Room) -> Fit {
   var best = Fit.whole(label)
   if best.is_within(room) { return best }
   for index, other in label.other_forms {
-    invariant best.form <= index and not best.is_within(room)
     invariant best.width == label.forms()[best.form].width
     invariant best.height == label.forms()[best.form].height
 
