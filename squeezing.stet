@@ -158,7 +158,7 @@ fn Axis.fit_in(self, levels: Levels, index: Size) -> Fit {
     not result.is_cut_from(@outline.entries[index].label)
   }
 
-  // A sideways row label still has to be sideways, if its cell hasn't grown.
+  // It fits its cell. If it's a sideways row label whose cell hasn't grown, it can't be upright.
   spec before = @outline.nodes[index]
   spec was_sideways = @placement.is_sideways[index]
   claim if not was_sideways

@@ -34,7 +34,7 @@ pub fn Axis.slots(self, frame: Frame) -> List<Slot> {
   @frame_slots(first) + @frame_slots(second)
 }
 
-// Returns the heading cells that the frame shows, each group before its children.
+// The heading cells of one piece, by plain scrolling.
 fn Axis.frame_cells(self, frame: Frame) -> List<HeadingCell> {
   claim every cell in result { @has_cell(cell, frame.shift()) and @is_clipped(cell, frame) }
   claim every cell in result {
@@ -116,7 +116,7 @@ fn Axis.heading_cell(self, index: Size, frame: Frame) -> HeadingCell? {
   }
 }
 
-// Returns the slots that the frame shows, in order.
+// The slots of one piece, by plain scrolling.
 fn Axis.frame_slots(self, frame: Frame) -> List<Slot> {
   claim every slot in result {
     @has_slot(slot, frame.shift()) and slot.is_clipped_to(frame.along.start, frame.along.end)
